@@ -1,0 +1,14 @@
+# Notes
+
+## Open questions about the spec
+- **May a single reply share an inset with its parent's siblings?** The spec wants single replies run straight down, and never drawn as the parent's sibling. Here they keep the inset, and the rails tell them apart: a sibling hangs from the grandparent's rail by an elbow, and a single reply hangs straight from its parent. So a host has to draw the rails.
+- **When does the screen "allow" a minimum width?** Here, whenever that minimum is no more than the screen's width. An item that needs more gets the whole screen.
+
+## Rules that must always hold
+1. Every comment is shown exactly once.
+2. A reply comes after the comment that it answers.
+3. A comment is never squeezed below its minimum width, unless it has the whole screen, and never runs off the screen.
+4. I can always tell who answered whom: the insets, rails and continuation links give back exactly the original tree, with siblings in their order.
+5. A reply never looks like its parent's sibling.
+6. Only a real fork costs indentation. An only reply runs straight down.
+7. I'm only sent to another view for a reply that wouldn't fit here even with the narrowest steps.
