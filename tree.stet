@@ -16,9 +16,16 @@ NotATree is Shown {
   }
 }
 
-// An item in reading order. `parent` and `end` are positions in that order: the node's branch runs
-// from itself up to `end`, which is where its next sibling is if it has one.
-pub data Node { item: Size, min_width: Size, parent: Size?, end: Size, is_fork: Bool }
+// An item in reading order. `parent`, `previous_sibling` and `end` are positions in that order. The
+// node's branch runs from itself up to `end`, which is where its next sibling is if it has one.
+pub data Node {
+  item: Size,
+  min_width: Size,
+  parent: Size?,
+  previous_sibling: Size?,
+  end: Size,
+  is_fork: Bool,
+}
 
 // `positions` says where each item is in `nodes`.
 pub data Tree { nodes: List<Node>, positions: List<Size> }
@@ -49,7 +56,8 @@ pub fn Tree.new(items: [Item]) -> Tree fails NotATree {
   replies = link_replies(items)
   var waiting = copy replies.first
   var nodes = List<Node>(), positions = List<Size>.filled(items.size, items.size)
-  var open: Size? = none  // The node whose replies are being listed.
+  var open: Size? = none              // The node whose replies are being listed.
+  var previous_sibling: Size? = none  // The latest of those replies.
   loop {
     owner = if open is some(at) { nodes[at].item } else { items.size }
     item = waiting[owner]
@@ -63,18 +71,25 @@ pub fn Tree.new(items: [Item]) -> Tree fails NotATree {
         item,
         min_width: items[item].min_width,
         parent: open,
+        previous_sibling,
         end: at + 1,
         is_fork,
       })
 
       open = at
+      previous_sibling = none
     } else {
       at = open else break
       nodes[at].end = nodes.size
       open = nodes[at].parent
+      previous_sibling = at
     }
   }
 
   if positions.find(items.size) is some(unreached) { fail :circular(unreached) }
   Tree { nodes, positions }
+}
+
+pub fn next_sibling(nodes: [Node], node: Node) -> Size? {
+  if node.end < nodes.size and nodes[node.end].parent == node.parent { node.end } else { none }
 }

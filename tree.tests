@@ -7,6 +7,8 @@ test "each item is followed by its branch, and siblings keep their order" {
   expect tree.nodes.map(node => node.item) == [0, 1, 3, 5, 2, 4]
   expect tree.nodes.map(node => node.parent) == [none, 0, 1, 1, 0, none]
   expect tree.nodes.map(node => node.end) == [5, 4, 3, 4, 5, 6]
+  expect tree.nodes.map(node => node.previous_sibling) == [none, none, none, 2, 1, 0]
+  expect tree.nodes.map(node => next_sibling(tree.nodes, node)) == [5, 4, 3, none, none, none]
   expect tree.positions == [0, 1, 4, 2, 5, 3]
 }
 

@@ -1,0 +1,49 @@
+// Each item is a parent and a min_width.
+fn items(pairs: [(Size?, Size)]) -> List<Item> {
+  pairs.map(((parent, min_width)) => Item { parent, min_width })
+}
+
+fn contents(view: View) -> List<Content> { view.rows.map(row => row.content) }
+
+fn link(view: Size, replies: Size, total: Size) -> Content {
+  :continuation(Continuation { view, replies, items: total })
+}
+
+test "an empty discussion has an empty main view" {
+  expect lay_out([], 40) == Layout { views: [View { rows: [], opened_from: none }], places: [] }
+}
+
+test "a thread that fits is one view, in reading order" {
+  layout = lay_out(items([(none, 10), (0, 10), (0, 10), (1, 10)]), 40)
+  expect layout.views.map(contents) == [[:item(0), :item(1), :item(3), :item(2)]]
+  expect layout.views[0].rows.map(row => (row.inset, row.width))
+    == [(0, 40), (3, 37), (3, 37), (3, 37)]
+
+  expect layout.places.map(place => place.row) == [0, 1, 3, 2]
+}
+
+test "siblings that move together share a view, and its link keeps their place" {
+  layout = lay_out(items([(none, 5), (0, 5), (0, 20), (0, 20), (0, 5), (0, 20), (3, 5)]), 20)
+  expect layout.views.map(contents) == [
+    [:item(0), :item(1), link(1, 2, 3), :item(4), link(2, 1, 1)],
+    [:item(2), :item(3), :item(6)],
+    [:item(5)],
+  ]
+
+  expect layout.views.map(view => view.opened_from)
+    == [none, Place { view: 0, row: 2 }, Place { view: 0, row: 4 }]
+
+  expect layout.views[0].rows.map(row => row.inset) == [0, 3, 0, 3, 0]
+  expect layout.places[6] == Place { view: 1, row: 2 }
+}
+
+test "a continuation can be continued, and its link counts all that's beyond it" {
+  layout = lay_out(items([(none, 9), (0, 9), (0, 9), (1, 9), (1, 9)]), 9)
+  expect layout.views.map(contents)
+    == [[:item(0), link(1, 2, 4)], [:item(1), link(2, 2, 2), :item(2)], [:item(3), :item(4)]]
+}
+
+test "items that aren't a tree are refused" {
+  expect lay_out(items([(7, 1)]), 40) fails :missing_parent(0)
+  expect lay_out(items([(1, 1), (0, 1)]), 40) fails :circular(0)
+}
