@@ -27,7 +27,19 @@ pub data View { rows: List<Row>, opened_from: Place? }
 
 // A row starts with its marker, such as a bullet or an avatar, at `inset`, and has `width` from
 // there to the screen's right edge.
-pub data Row { content: Content, inset: Size, width: Size }
+pub data Row { content: Content, inset: Size, width: Size, rails: Rails }
+
+// The guide rails beside a row. Each is a vertical line, and is given by its inset. A rail starts
+// at an item's marker, and runs down to the last of that item's replies.
+pub data Rails {
+  // These run the row's full height, on their way to later replies. They're listed from the left.
+  passing: List<Size>,
+  // The parent's rail, which comes down from the row's top and across to its marker. It comes
+  // straight down if it's at the row's own inset. It's none if the parent isn't in this view.
+  incoming: Size?,
+  // Whether a rail runs from the marker to the row's bottom.
+  has_outgoing: Bool,
+}
 
 // A row shows the item at a position in the caller's list, or stands in for replies that moved.
 pub type Content = item(Size) | continuation(Continuation)
@@ -65,8 +77,16 @@ fn place_nodes(nodes: [Node], indents: [Indent], screen: Size) -> Layout {
       }
     }
 
+    var rails = Rails { passing: [], incoming: none, has_outgoing: node.end > at + 1 }
+    if node.parent is some(parent) and not indents[at].is_moved {
+      parent_row = views[view].rows[places[parent].row]
+      rails.incoming = parent_row.inset
+      rails.passing.extend(parent_row.rails.passing)
+      if tree.next_sibling(nodes, node) is not none { rails.passing.push(parent_row.inset) }
+    }
+
     inset = indents[at].inset
-    row = Row { content: :item(node.item), inset, width: screen - inset }
+    row = Row { content: :item(node.item), inset, width: screen - inset, rails }
     places.push(add_row(edit views, view, row))
   }
 
@@ -80,7 +100,7 @@ fn add_row(edit views: List<View>, view: Size, take row: Row) -> Place {
 }
 
 // The row that stands in for the node `first`, and for the siblings that move along with it. It
-// isn't indented from its parent, since there may be no room for that.
+// sits on its parent's rail, since there may be no room to indent it.
 fn link_row(nodes: [Node], indents: [Indent], first: Size, parent_row: Row, view: Size) -> Row {
   var last = first, replies = 1
   while tree.next_sibling(nodes, nodes[last]) is some(next) and indents[next].is_moved {
@@ -92,5 +112,10 @@ fn link_row(nodes: [Node], indents: [Indent], first: Size, parent_row: Row, view
     content: :continuation(Continuation { view, replies, items: nodes[last].end - first }),
     inset: parent_row.inset,
     width: parent_row.width,
+    rails: Rails {
+      passing: parent_row.rails.passing,
+      incoming: parent_row.inset,
+      has_outgoing: tree.next_sibling(nodes, nodes[last]) is not none,
+    },
   }
 }

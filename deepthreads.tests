@@ -47,3 +47,25 @@ test "items that aren't a tree are refused" {
   expect lay_out(items([(7, 1)]), 40) fails :missing_parent(0)
   expect lay_out(items([(1, 1), (0, 1)]), 40) fails :circular(0)
 }
+
+fn rails(view: View) -> List<(List<Size>, Size?, Bool)> {
+  view.rows.map(row => (row.rails.passing, row.rails.incoming, row.rails.has_outgoing))
+}
+
+test "an only reply hangs from its parent, and a sibling from the grandparent" {
+  expect rails(lay_out(items([(none, 5), (0, 5), (1, 5), (0, 5)]), 40).views[0])
+    == [([], none, true), ([0], 0, true), ([0], 3, false), ([], 0, false)]
+}
+
+test "only a rail tells a reply to a top-level item from the next top-level item" {
+  expect rails(lay_out(items([(none, 5), (0, 5), (none, 5)]), 40).views[0])
+    == [([], none, true), ([], 0, false), ([], none, false)]
+}
+
+test "a rail carries on below a link only if more replies follow" {
+  layout = lay_out(items([(none, 5), (0, 20), (0, 5), (0, 20)]), 20)
+  expect rails(layout.views[0])
+    == [([], none, true), ([], 0, true), ([0], 0, false), ([], 0, false)]
+
+  expect rails(layout.views[1]) == [([], none, false)]
+}

@@ -1,0 +1,86 @@
+// Reads the tree back as a person would, by following rails and links.
+import deepthreads { Layout, Place, Row, View }
+import ./threads { Case }
+
+// An item and the one that it seems to answer.
+data Reading { item: Size, parent: Size? }
+
+// The rails that leave the bottom of a row.
+fn rails_below(row: Row) -> List<Size> {
+  row.rails.passing + if row.rails.has_outgoing { [row.inset] } else { List<Size>() }
+}
+
+// The rails that enter the top of a row.
+fn rails_above(row: Row) -> List<Size> {
+  var rails = copy row.rails.passing
+  if row.rails.incoming is some(rail) { rails.push_unique(rail) }
+  rails
+}
+
+// Follows a row's incoming rail upward, to the marker where it starts.
+fn item_at_top_of_rail(view: View, from: Size, rail: Size) -> Size {
+  for row in reverse view.rows[..from] {
+    if row.inset == rail and row.content is :item(item) { return item }
+  }
+
+  panic("a rail starts nowhere")
+}
+
+// Reads a view from the top, and each continuation where its link is.
+fn read_view(layout: Layout, index: Size, opener: Size?, edit readings: List<Reading>) {
+  view = layout.views[index]
+  var open_rails = List<Size>()
+  for at, row in view.rows {
+    // No rail may appear from nowhere, stop short, or cross a row's words.
+    expect rails_above(row) == open_rails
+    expect row.rails.passing.all(rail => rail < row.inset)
+    expect open_rails.all(rail => rail <= row.inset)
+    open_rails = rails_below(row)
+
+    parent = if row.rails.incoming is some(rail) {
+      item_at_top_of_rail(view, at, rail)
+    } else {
+      opener
+    }
+
+    match row.content {
+      :item(item) => {
+        expect layout.places[item] == Place { view: index, row: at }
+        readings.push(Reading { item, parent })
+      }
+      :continuation(link) => {
+        expect layout.views[link.view].opened_from == Place { view: index, row: at }
+        start = readings.size
+        read_view(layout, link.view, parent, edit readings)
+        expect link.items == readings.size - start
+        expect link.replies == readings[start..].count(reading => reading.parent == parent)
+      }
+    }
+  }
+
+  expect open_rails.is_empty()
+}
+
+fn add_branches(case: Case, parent: Size?, edit readings: List<Reading>) {
+  for item, each in case.items {
+    if each.parent == parent {
+      readings.push(Reading { item, parent })
+      add_branches(case, item, edit readings)
+    }
+  }
+}
+
+fn check_rebuilds(case: Case) {
+  layout = deepthreads.lay_out(case.items, case.screen, case.steps) catch e { panic("{e}") }
+  var seen = List<Reading>(), original = List<Reading>()
+  read_view(layout, 0, none, edit seen)
+  add_branches(case, none, edit original)
+  expect seen == original
+  expect layout.views.sum(view => view.rows.size) == case.items.size + layout.views.size - 1
+}
+
+test "every small tree can be rebuilt from its layout" { threads.each_small_case(check_rebuilds) }
+
+test "a random tree can be rebuilt from its layout" (seed: Int) {
+  check_rebuilds(threads.random_case(seed))
+}

@@ -1,0 +1,53 @@
+// Discussions to try the package on.
+import deepthreads { Item, Steps }
+import random
+
+pub data Case { items: List<Item>, screen: Size, steps: Steps }
+
+// Tries every forest of up to five items whose parents come first, with every mix of narrow and
+// wide items, on screens that range from no room at all to room for most of the steps.
+pub fn each_small_case(check: fn(Case)) {
+  var forests: List<List<Item>> = [[]]
+  for _ in 0..5 {
+    forests = forests.flat_map(items => with_one_more(items))
+    for items in forests {
+      for screen in [0, 2, 3, 4, 6] {
+        check(Case { items, screen, steps: Steps { wide: 2, narrow: 1 } })
+      }
+    }
+  }
+}
+
+fn with_one_more(items: [Item]) -> List<List<Item>> {
+  var forests = List<List<Item>>()
+  for parent in 0..=items.size {
+    for min_width in [1, 3] {
+      forests.push(
+        items + [Item { parent: if parent < items.size { parent } else { none }, min_width }]
+      )
+    }
+  }
+
+  forests
+}
+
+// A forest of up to 120 items in a shuffled list. It may be bushy or deep, and a few of its items
+// want nothing, or more than the screen.
+pub fn random_case(seed: Int) -> Case {
+  var rng = random.new(seed)
+  count = rng.below(121)
+  screen = rng.below(41)
+  reach = 1 + rng.below(8)  // How far back a reply's parent can be.
+  var positions = List<Size>.filled_by(count, at => at)
+  rng.shuffle(edit positions)
+
+  var items = List.filled(count, Item { parent: none, min_width: 0 })
+  for at, position in positions {
+    edit item = items[position]
+    item.min_width = if rng.chance(0.1) { rng.below(screen + 5) } else { screen / 2 }
+    if at > 0 and rng.chance(0.97) { item.parent = positions[at - 1 - rng.below(min(at, reach))] }
+  }
+
+  narrow = 1 + rng.below(3)
+  Case { items, screen, steps: Steps { wide: narrow + rng.below(4), narrow } }
+}
