@@ -26,8 +26,9 @@ pub data Place { view: Size, row: Size }
 pub data View { rows: List<Row>, opened_from: Place? }
 
 // A row starts with its marker, such as a bullet or an avatar, at `inset`, and has `width` from
-// there to the screen's right edge.
-pub data Row { content: Content, inset: Size, width: Size, rails: Rails }
+// there to the screen's right edge. An item has a `back_link` to its parent's row if that's in
+// another view, or far above.
+pub data Row { content: Content, inset: Size, width: Size, rails: Rails, back_link: Place? }
 
 // The guide rails beside a row. Each is a vertical line, and is given by its inset. A rail starts
 // at an item's marker, and runs down to the last of that item's replies.
@@ -49,16 +50,18 @@ pub type Content = item(Size) | continuation(Continuation)
 pub data Continuation { view: Size, replies: Size, items: Size }
 
 // Lays the items out on a screen that's `width` wide. They can be in any order, and siblings are
-// shown in the order that they're listed in.
-pub fn lay_out(items: [Item], width: Size, steps: Steps = Steps {}) -> Layout fails NotATree {
+// shown in the order that they're listed in. A reply links back to a parent that's more than
+// `near_rows` rows above it.
+pub fn lay_out(items: [Item], width: Size, steps: Steps = Steps {}, near_rows: Size = 8) -> Layout
+    fails NotATree {
   thread = Tree.new(items)
-  by_node = place_nodes(thread.nodes, indent.indent(thread.nodes, width, steps), width)
+  by_node = place_nodes(thread.nodes, indent.indent(thread.nodes, width, steps), width, near_rows)
   places = thread.positions.map(at => by_node.places[at])
   Layout { views: take by_node.views, places }
 }
 
 // The result's `places` are in the order of the nodes, and not yet of the items.
-fn place_nodes(nodes: [Node], indents: [Indent], screen: Size) -> Layout {
+fn place_nodes(nodes: [Node], indents: [Indent], screen: Size, near_rows: Size) -> Layout {
   var views: List<View> = [View { rows: [], opened_from: none }]
   var places = List<Place>()
   for at, node in nodes {
@@ -85,12 +88,22 @@ fn place_nodes(nodes: [Node], indents: [Indent], screen: Size) -> Layout {
       if tree.next_sibling(nodes, node) is not none { rails.passing.push(parent_row.inset) }
     }
 
+    var back_link: Place? = none
+    if node.parent is some(parent) {
+      here = Place { view, row: views[view].rows.size }
+      if is_distant(places[parent], here, near_rows) { back_link = places[parent] }
+    }
+
     inset = indents[at].inset
-    row = Row { content: :item(node.item), inset, width: screen - inset, rails }
+    row = Row { content: :item(node.item), inset, width: screen - inset, rails, back_link }
     places.push(add_row(edit views, view, row))
   }
 
   Layout { views, places }
+}
+
+fn is_distant(parent: Place, reply: Place, near_rows: Size) -> Bool {
+  parent.view != reply.view or reply.row - parent.row > near_rows
 }
 
 fn add_row(edit views: List<View>, view: Size, take row: Row) -> Place {
@@ -117,5 +130,6 @@ fn link_row(nodes: [Node], indents: [Indent], first: Size, parent_row: Row, view
       incoming: parent_row.inset,
       has_outgoing: tree.next_sibling(nodes, nodes[last]) is not none,
     },
+    back_link: none,
   }
 }

@@ -69,3 +69,18 @@ test "a rail carries on below a link only if more replies follow" {
 
   expect rails(layout.views[1]) == [([], none, false)]
 }
+
+fn back_links(view: View) -> List<Place?> { view.rows.map(row => row.back_link) }
+
+test "a reply links back to a parent that's more than near_rows above it" {
+  thread = items([(none, 5), (0, 5), (0, 5), (0, 5), (3, 5), (none, 5)])
+  expect back_links(lay_out(thread, 40, near_rows: 2).views[0])
+    == [none, none, none, Place { view: 0, row: 0 }, none, none]
+}
+
+test "each reply at the head of a continuation links back, however near its parent was" {
+  layout = lay_out(items([(none, 5), (0, 5), (1, 20), (1, 20), (2, 5)]), 20)
+  parent = Place { view: 0, row: 1 }
+  expect back_links(layout.views[0]) == [none, none, none]
+  expect back_links(layout.views[1]) == [parent, none, parent]
+}
