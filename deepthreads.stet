@@ -14,7 +14,7 @@ pub type Item = tree.Item
 // How far a fork indents its replies: `Steps { wide, narrow }`, where 1 <= narrow <= wide.
 pub type Steps = indent.Steps
 
-// `:missing_parent(item)` or `:circular(item)`.
+// `:missing_parent(item)`, `:circular(item)` or `:duplicate_id(item)`.
 pub type NotATree = tree.NotATree
 
 // `views[0]` is the main view, and the rest are continuations. `places` says where each item is.
@@ -48,6 +48,34 @@ pub type Content = item(Size) | continuation(Continuation)
 // Some consecutive `replies` to one item have moved to `view`. With all that's below them, there
 // and in further views, they come to `items`.
 pub data Continuation { view: Size, replies: Size, items: Size }
+
+// Makes an item for each of the caller's own comments, which name their parents by id. The items
+// are in the same order, so a row's item is also a position in `comments`.
+pub fn items_of<Comment, Id: Key>(
+  comments: [Comment],
+  id_of: fn(Comment) -> Id,
+  parent_id_of: fn(Comment) -> Id?,
+  min_width_of: fn(Comment) -> Size,
+) -> List<Item> fails NotATree {
+  var positions = Map<Id, Size>()
+  for at, comment in comments {
+    id = id_of(comment)
+    if positions.has(id) { fail :duplicate_id(at) }
+    positions.put(id, at)
+  }
+
+  var items = List<Item>()
+  for at, comment in comments {
+    var parent: Size? = none
+    if parent_id_of(comment) is some(id) {
+      parent = positions.get(id) else fail :missing_parent(at)
+    }
+
+    items.push(Item { parent, min_width: min_width_of(comment) })
+  }
+
+  items
+}
 
 // Lays the items out on a screen that's `width` wide. They can be in any order, and siblings are
 // shown in the order that they're listed in. A reply links back to a parent that's more than

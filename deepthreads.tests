@@ -84,3 +84,18 @@ test "each reply at the head of a continuation links back, however near its pare
   expect back_links(layout.views[0]) == [none, none, none]
   expect back_links(layout.views[1]) == [parent, none, parent]
 }
+
+fn items_of_posts(posts: [(Text, Text?)]) -> List<Item> {
+  items_of(posts, post => post.0, post => post.1, post => post.0.size)
+}
+
+test "parents are found by id, wherever they're listed" {
+  expect items_of_posts([("bb", "a"), ("a", none), ("ccc", "bb")])
+    == items([(1, 2), (none, 1), (0, 3)])
+}
+
+test "an id that's unknown or repeated is refused" {
+  expect items_of_posts([("a", none), ("b", "gone")]) fails :missing_parent(1)
+  expect items_of_posts([("a", none), ("b", "a"), ("a", none)]) fails :duplicate_id(2)
+  expect "{NotATree.duplicate_id(2)}" == "item 2 has the same id as an earlier one"
+}

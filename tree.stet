@@ -5,13 +5,14 @@
 pub data Item { parent: Size?, min_width: Size }
 
 // Why some items don't make a tree. Each case holds the position of an item that's at fault.
-pub type NotATree = missing_parent(Size) | circular(Size)
+pub type NotATree = missing_parent(Size) | circular(Size) | duplicate_id(Size)
 
 NotATree is Shown {
   fn text(self) -> Text {
     match self {
       :missing_parent(item) => "the parent of item {item} isn't in the list"
       :circular(item) => "the ancestors of item {item} go round in a circle"
+      :duplicate_id(item) => "item {item} has the same id as an earlier one"
     }
   }
 }
