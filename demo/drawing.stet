@@ -1,0 +1,62 @@
+// Draws a view as text, with a column for each unit of width.
+import deepthreads { Row }
+import extra/ucd/breaks
+
+// A marker and the space after it. They're part of a row's width.
+pub const marker_width = 2
+
+pub fn wrap(text: Str, columns: Int) -> List<Text> {
+  breaks.wrap(text, breaks.WrapOptions { columns })
+}
+
+// The lines of one row. Its text is wrapped beside the rails.
+pub fn draw_row(row: Row, text: Str) -> List<Text> {
+  var lines = List<Text>()
+
+  // An only reply has no elbow, so it gets a line on which to show the rail from its parent.
+  if row.content is :item(_) and row.rails.incoming == row.inset {
+    lines.push(passing_rails(row) + "│")
+  }
+
+  for at, words in wrap(text, row.width - marker_width) {
+    gutter = if at == 0 { first_gutter(row) } else { later_gutter(row) }
+    lines.push("{gutter} {words}")
+  }
+
+  lines
+}
+
+// The rails beside a row's first line, where the incoming one meets the marker.
+fn first_gutter(row: Row) -> Text {
+  var gutter = ""
+  for column in 0..row.inset {
+    is_passing = row.rails.passing.has(column)
+    gutter.add(match row.rails.incoming {
+      some(rail) if column == rail => if is_passing { "├" } else { "└" }
+      some(rail) if column > rail => "─"
+      else => if is_passing { "│" } else { " " }
+    })
+  }
+
+  gutter + marker(row)
+}
+
+fn marker(row: Row) -> Str {
+  match row.content {
+    :item(_) => "●"
+    :continuation(_) => if row.rails.has_outgoing { "├" } else { "└" }
+  }
+}
+
+fn later_gutter(row: Row) -> Text {
+  passing_rails(row) + if row.rails.has_outgoing { "│" } else { " " }
+}
+
+fn passing_rails(row: Row) -> Text {
+  var gutter = ""
+  for column in 0..row.inset {
+    gutter.add(if row.rails.passing.has(column) { "│" } else { " " })
+  }
+
+  gutter
+}

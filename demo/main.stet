@@ -1,0 +1,85 @@
+// Prints a discussion at the width that's given as an argument, or else at 40 columns.
+import deepthreads { Row }
+import ./drawing
+
+data Comment { id: Int, answers: Int?, author: Text, text: Text }
+
+const min_width = 24
+
+fn comment(id: Int, answers: Int?, author: Str, text: Str) -> Comment {
+  Comment { id, answers, author, text }
+}
+
+const discussion: List<Comment> = [
+  comment(1, none, "ada", "My sourdough comes out flat. What am I doing wrong?"),
+  comment(2, 1, "bo", "How old is the starter?"),
+  comment(3, 2, "ada", "Nine days."),
+  comment(4, 3, "bo", "Give it another week."),
+  comment(5, 1, "cy", "It's overproofed."),
+  comment(6, 5, "dee", "Underproofed, surely."),
+  comment(7, 6, "cy", "Look at the crumb."),
+  comment(8, 7, "dee", "I did. It has tunnels."),
+  comment(9, 8, "cy", "Those come from the shaping."),
+  comment(10, 9, "dee", "Not with a crust as pale as that."),
+  comment(11, 9, "eli", "Cy is right about this one."),
+  comment(12, 8, "fay", "Tunnels mean it needed longer."),
+  comment(13, 7, "gus", "What crumb? It's a brick."),
+  comment(14, 6, "eli", "Could it be both?"),
+  comment(15, 5, "ada", "It had six hours."),
+  comment(16, 1, "hal", "Try a stronger flour."),
+  comment(17, 16, "ada", "Which?"),
+  comment(18, 16, "ivy", "Rye."),
+]
+
+fn label(comments: [Comment], items: [deepthreads.Item], row: Row) -> Text {
+  match row.content {
+    :item(item) => {
+      Comment { author, text, .. } = comments[item]
+      if row.back_link is not none and items[item].parent is some(parent) {
+        "{author} (to {comments[parent].author}): {text}"
+      } else {
+        "{author}: {text}"
+      }
+    }
+    :continuation(link) => "» {link.items} more, see view {link.view}"
+  }
+}
+
+fn draw(comments: [Comment], width: Size) -> List<Text> {
+  items = deepthreads.items_of(comments, each => each.id, each => each.answers, _ => min_width)
+  var lines = List<Text>()
+  for index, view in deepthreads.lay_out(items, width).views {
+    if view.opened_from is some(link) {
+      lines.push("")
+      lines.append(drawing.wrap("View {index}, from view {link.view}", width))
+    }
+
+    for row in view.rows {
+      lines.append(drawing.draw_row(row, label(comments, items, row)))
+    }
+  }
+
+  lines
+}
+
+fn chosen_width() -> Size? {
+  match Env.args() {
+    [] => 40
+    [argument] => if argument.to_int() is some(width) and width > drawing.marker_width {
+      Size.of(width)
+    } else {
+      none
+    }
+    else => none
+  }
+}
+
+fn main() -> u8 {
+  width = chosen_width() else {
+    Log.line("give one argument: the screen's width, which is at least 3 columns")
+    return 2
+  }
+
+  for line in draw(discussion, width) { Console.print(line) }
+  0
+}
