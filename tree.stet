@@ -1,5 +1,7 @@
 // Checks the caller's items, and puts them in the order that they're read in.
 
+part proofs/tree
+
 // One comment of a discussion. `parent` is the position of the item that it answers, in the same
 // list, or none at the top level. `min_width` is the least room that it needs, with its marker.
 pub data Item { parent: Size?, min_width: Size }
@@ -36,6 +38,11 @@ pub data Tree { nodes: List<Node>, positions: List<Size> }
 data Replies { first: List<Size>, next: List<Size> }
 
 fn link_replies(items: [Item]) -> Replies fails NotATree {
+  claim if succeeds { has_all_parents(items) and are_linked(items, result, 0) }
+  claim if fails problem {
+    problem is :missing_parent(_) and is_at_fault(items, problem)
+  }
+
   if items.find_where(item => item.parent is some(parent) and parent >= items.size) is some(item) {
     fail :missing_parent(item)
   }
@@ -43,6 +50,8 @@ fn link_replies(items: [Item]) -> Replies fails NotATree {
   var first = List<Size>.filled(items.size + 1, items.size)
   var next = List<Size>.filled(items.size, items.size)
   for item in reverse 0..items.size {
+    invariant are_linked(items, Replies { first, next }, item)
+
     owner = items[item].parent else items.size
     next[item] = first[owner]
     first[owner] = item
@@ -54,12 +63,58 @@ fn link_replies(items: [Item]) -> Replies fails NotATree {
 // Orders the items so that each is followed by its whole branch. It doesn't recurse, so a thread
 // can be any depth.
 pub fn Tree.new(items: [Item]) -> Tree fails NotATree {
+  claim if succeeds {
+    is_tree_of(items, result) and is_in_reading_order(result.nodes)
+  }
+
+  claim if fails problem { is_at_fault(items, problem) }
+
   replies = link_replies(items)
   var waiting = copy replies.first
-  var nodes = List<Node>(), positions = List<Size>.filled(items.size, items.size)
+  var nodes = List<Node>(), positions = List<Size>.filled(items.size, 0)
   var open: Size? = none              // The node whose replies are being listed.
   var previous_sibling: Size? = none  // The latest of those replies.
   loop {
+    decreases (waiting.sum(item => items.size - item), if open is some(at) { at + 1 } else { 0 })
+    invariant waiting.size == items.size + 1 and positions.size == items.size
+    invariant if open is some(at) { at < nodes.size }
+    invariant every owner, item in waiting {
+      item == items.size or (item < items.size and owner_of(items, item) == owner)
+    }
+
+    // An item has a node exactly when its parent's list has moved past it.
+    invariant every at, node in nodes {
+      stands_for_item(items, nodes, at)
+        and positions[node.item] == at
+        and node.item < waiting[owner_of(items, node.item)]
+    }
+
+    invariant every item in 0..items.size {
+      if item < waiting[owner_of(items, item)] {
+        positions[item] < nodes.size and nodes[positions[item]].item == item
+      }
+    }
+
+    invariant every node in nodes { node.is_fork == has_two_replies(items, node.item) }
+
+    // Only the open node and its ancestors have replies waiting.
+    invariant every at, node in nodes {
+      if waiting[node.item] < items.size {
+        open is some(deepest) and at <= deepest and are_below(nodes, at, nodes.size)
+      }
+    }
+
+    invariant every at, node in nodes {
+      if node.parent is some(parent) { are_below(nodes, parent, at) }
+    }
+
+    invariant if previous_sibling is some(at) { at < nodes.size and nodes[at].parent == open }
+    invariant every at, node in nodes {
+      if node.previous_sibling is some(sibling) {
+        sibling < at and nodes[sibling].parent == node.parent
+      }
+    }
+
     owner = if open is some(at) { nodes[at].item } else { items.size }
     item = waiting[owner]
     if item < items.size {
@@ -87,10 +142,82 @@ pub fn Tree.new(items: [Item]) -> Tree fails NotATree {
     }
   }
 
-  if positions.find(items.size) is some(unreached) { fail :circular(unreached) }
+  // No path from the top level leads to an item that's still waiting.
+  if waiting.min() is some(item) and item < items.size {
+    prove every steps: Size { not reaches_top(items, item, steps) } by {
+      never_reaches_top(items, waiting, item, steps)
+    }
+
+    fail :circular(item)
+  }
+
   Tree { nodes, positions }
 }
 
 pub fn next_sibling(nodes: [Node], node: Node) -> Size? {
   if node.end < nodes.size and nodes[node.end].parent == node.parent { node.end } else { none }
+}
+
+// The claims above are written in terms of these definitions, which are never compiled.
+
+pub spec fn is_at_fault(items: [Item], problem: NotATree) -> Bool {
+  match problem {
+    :missing_parent(item) =>
+      item < items.size and items[item].parent is some(parent) and parent >= items.size
+    :circular(item) => item < items.size
+      and every steps: Size { not reaches_top(items, item, steps) }
+    :duplicate_id(_) => false
+  }
+}
+
+// Whether going from an item to its parent, at most `steps` times, leads to a top-level item.
+pub spec fn reaches_top(items: [Item], item: Int, steps: Int) -> Bool {
+  if steps < 0 or not 0 <= item < items.size { return false }
+  parent = items[item].parent else return true
+  reaches_top(items, parent, steps - 1)
+}
+
+pub spec fn has_two_replies(items: [Item], parent: Int) -> Bool {
+  any a, one in items {
+    any b, other in items { a < b and one.parent == parent and other.parent == parent }
+  }
+}
+
+// Items and nodes pair off, and each node says what its item does.
+pub spec fn is_tree_of(items: [Item], tree: Tree) -> Bool {
+  tree.positions.size == items.size
+    and (every item, at in tree.positions { at < tree.nodes.size and tree.nodes[at].item == item })
+    and every at, node in tree.nodes {
+      stands_for_item(items, tree.nodes, at)
+        and tree.positions[node.item] == at
+        and node.is_fork == has_two_replies(items, node.item)
+    }
+}
+
+spec fn stands_for_item(items: [Item], nodes: [Node], at: Int) -> Bool {
+  if not 0 <= at < nodes.size { return false }
+  node = nodes[at]
+  node.item < items.size and node.min_width == items[node.item].min_width and match node.parent {
+    some(parent) => parent < at and items[node.item].parent == nodes[parent].item
+    none => items[node.item].parent is none
+  }
+}
+
+// Only its own branch comes between a node and each of its replies.
+pub spec fn is_in_reading_order(nodes: [Node]) -> Bool {
+  (every at, node in nodes {
+    if node.parent is some(parent) { parent < at and are_below(nodes, parent, at) }
+  })
+    and every at, node in nodes {
+      if node.previous_sibling is some(sibling) {
+        sibling < at and nodes[sibling].parent == node.parent
+      }
+    }
+}
+
+// Whether the nodes between `top` and `end` are all in top's branch.
+pub spec fn are_below(nodes: [Node], top: Int, end: Int) -> Bool {
+  every at, node in nodes {
+    if top < at < end { node.parent is some(parent) and parent >= top }
+  }
 }
