@@ -14,8 +14,13 @@ fn least_room(node: Node, screen: Size) -> Size { min(max(node.min_width, 1), sc
 
 // Indents by the narrowest steps, so a node that doesn't fit here wouldn't fit by any others.
 fn tightest_indents(nodes: [Node], screen: Size, narrow: Size) -> List<Indent> {
+  proved require parents_come_first(nodes)
+  claim result.size == nodes.size and are_tightest(nodes, result, screen, narrow)
+
   var indents = List<Indent>()
-  for node in nodes {
+  for at, node in nodes {
+    invariant indents.size == at and are_tightest(nodes, indents, screen, narrow)
+
     var indent = Indent { inset: 0, is_moved: false }
     if node.parent is some(parent) {
       inset = indents[parent].inset + if nodes[parent].is_fork { narrow } else { 0 }
@@ -35,8 +40,14 @@ fn tightest_indents(nodes: [Node], screen: Size, narrow: Size) -> List<Indent> {
 // For each node, how much further right its replies could start before some row of their branches
 // lost its least room. Branches that have moved away don't count.
 fn slack_of_replies(nodes: [Node], tightest: [Indent], screen: Size) -> List<Size> {
+  proved require parents_come_first(nodes) and tightest.size == nodes.size
+  proved require every at, node in nodes { has_room(node, tightest[at].inset, screen) }
+  claim result.size == nodes.size and is_slack(nodes, tightest, screen, result, 0)
+
   var slack = List<Size>.filled(nodes.size, screen)
   for at, node in reverse nodes {
+    invariant slack.size == nodes.size and is_slack(nodes, tightest, screen, slack, at)
+
     if node.parent is some(parent) and not tightest[at].is_moved {
       own_slack = screen - tightest[at].inset - least_room(node, screen)
       slack[parent] = min(slack[parent], min(slack[at], own_slack))
@@ -49,10 +60,16 @@ fn slack_of_replies(nodes: [Node], tightest: [Indent], screen: Size) -> List<Siz
 // Starts from the tightest indents, and spends what slack they leave on wider steps. The forks
 // nearest the top get it first, so it's the deep ones that stay narrow.
 pub fn indent(nodes: [Node], screen: Size, steps: Steps) -> List<Indent> {
+  proved require parents_come_first(nodes)
+  claim result.size == nodes.size and follow_the_rules(nodes, result, screen, steps)
+
   tightest = tightest_indents(nodes, screen, steps.narrow)
   slack = slack_of_replies(nodes, tightest, screen)
   var indents = List<Indent>()
   for at, node in nodes {
+    invariant indents.size == at and follow_the_rules(nodes, indents, screen, steps)
+    invariant every done, each in indents { 0 <= each.inset - tightest[done].inset <= slack[done] }
+
     var widened = tightest[at]
     if node.parent is some(parent) and not widened.is_moved {
       spent = indents[parent].inset - tightest[parent].inset
@@ -64,4 +81,62 @@ pub fn indent(nodes: [Node], screen: Size, steps: Steps) -> List<Indent> {
   }
 
   indents
+}
+
+// The claims above are written in terms of these definitions, which are never compiled.
+
+pub spec fn follow_the_rules(nodes: [Node], indents: [Indent], screen: Int, steps: Steps) -> Bool {
+  indents.size <= nodes.size and every at, each in indents {
+    has_room(nodes[at], each.inset, screen) and match nodes[at].parent {
+      none => each.inset == 0 and not each.is_moved
+      some(parent) => parent < at
+        and if each.is_moved {
+          each.inset == 0
+        } else if nodes[parent].is_fork {
+          steps.narrow <= each.inset - indents[parent].inset <= steps.wide
+        } else {
+          each.inset == indents[parent].inset
+        }
+    }
+  }
+}
+
+spec fn has_room(node: Node, inset: Int, screen: Int) -> Bool {
+  inset == 0 or (inset < screen and inset + node.min_width <= screen)
+}
+
+spec fn parents_come_first(nodes: [Node]) -> Bool {
+  every at, node in nodes {
+    if node.parent is some(parent) { parent < at }
+  }
+}
+
+spec fn are_tightest(nodes: [Node], indents: [Indent], screen: Int, narrow: Int) -> Bool {
+  indents.size <= nodes.size and every at, each in indents {
+    has_room(nodes[at], each.inset, screen) and match nodes[at].parent {
+      none => each.inset == 0 and not each.is_moved
+      some(parent) => parent < at
+        and each.inset
+          == if each.is_moved {
+            0
+          } else {
+            indents[parent].inset + if nodes[parent].is_fork { narrow } else { 0 }
+          }
+    }
+  }
+}
+
+// Whether each node from `start` on could be shifted by its parent's slack.
+spec fn is_slack(
+  nodes: [Node],
+  tightest: [Indent],
+  screen: Int,
+  slack: [Size],
+  start: Int,
+) -> Bool {
+  tightest.size == nodes.size and slack.size == nodes.size and every at, node in nodes {
+    if at >= start and node.parent is some(parent) and parent < at and not tightest[at].is_moved {
+      slack[parent] <= slack[at] and has_room(node, tightest[at].inset + slack[parent], screen)
+    }
+  }
 }
