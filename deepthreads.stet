@@ -4,6 +4,8 @@
 
 pub module
 
+part rules, proofs/deepthreads
+
 import ./indent { Indent }
 import ./tree { Node, Tree }
 
@@ -82,17 +84,39 @@ pub fn items_of<Comment, Id: Key>(
 // `near_rows` rows above it.
 pub fn lay_out(items: [Item], width: Size, steps: Steps = Steps {}, near_rows: Size = 8) -> Layout
     fails NotATree {
+  claim if fails problem { tree.is_at_fault(items, problem) }
+  claim if succeeds { shows_each_item_once(items, result) }
+  claim if succeeds { replies_follow_parents(items, result) }
+  claim if succeeds { gives_each_item_room(items, result, width) }
+  claim if succeeds { rails_lead_to_parents(items, result) }
+  claim if succeeds { indents_only_at_forks(items, result, steps) }
+  claim if succeeds { links_to_distant_parents(items, result, near_rows) }
+
   thread = Tree.new(items)
-  by_node = place_nodes(thread.nodes, indent.indent(thread.nodes, width, steps), width, near_rows)
+  indents = indent.indent(thread.nodes, width, steps)
+  by_node = place_nodes(thread.nodes, indents, width, near_rows)
+  proof rails_are_unbroken(items, thread, indents, width, steps, near_rows, by_node)
   places = thread.positions.map(at => by_node.places[at])
   Layout { views: take by_node.views, places }
 }
 
 // The result's `places` are in the order of the nodes, and not yet of the items.
 fn place_nodes(nodes: [Node], indents: [Indent], screen: Size, near_rows: Size) -> Layout {
+  proved require can_place(nodes, indents, screen)
+  claim result.places.size == nodes.size
+  claim are_placed(nodes, indents, screen, near_rows, result.views, result.places)
+
   var views: List<View> = [View { rows: [], opened_from: none }]
   var places = List<Place>()
   for at, node in nodes {
+    invariant places.size == at and views.size > 0
+    invariant nodes_have_rows(nodes, indents, screen, views, places)
+    invariant rows_have_nodes(views, places)
+    invariant rows_are_in_order(places)
+    invariant nodes_are_joined(nodes, indents, views, places)
+    invariant links_are_in_order(views, places)
+    invariant nodes_link_back(nodes, near_rows, views, places)
+
     var view: Size = 0
     if node.parent is some(parent) {
       if not indents[at].is_moved {

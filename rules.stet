@@ -1,0 +1,137 @@
+// What `lay_out` is proved to do. These definitions are never compiled.
+
+part of deepthreads
+
+// Each item has a row, which is where `places` says, and no other row shows it.
+pub spec fn shows_each_item_once(items: [Item], layout: Layout) -> Bool {
+  layout.places.size == items.size
+    and (every item, place in layout.places {
+      row_at(layout.views, place) is some(row) and row.content is :item(shown) and shown == item
+    })
+    and every view_index, view in layout.views {
+      every row_index, row in view.rows {
+        if row.content is :item(item) {
+          layout.places.get(item) is some(place)
+            and place.view == view_index
+            and place.row == row_index
+        }
+      }
+    }
+}
+
+// A reply is lower in its parent's view, or else in a later view.
+pub spec fn replies_follow_parents(items: [Item], layout: Layout) -> Bool {
+  every at, item in items {
+    if item.parent is some(parent) {
+      layout.places.get(parent) is some(above)
+        and layout.places.get(at) is some(below)
+        and (above.view < below.view or (above.view == below.view and above.row < below.row))
+    }
+  }
+}
+
+// An item's row ends at the screen's edge, and has its minimum width or else the whole screen.
+pub spec fn gives_each_item_room(items: [Item], layout: Layout, screen: Int) -> Bool {
+  every at, item in items {
+    row_of(layout, at) is some(row)
+      and row.inset + row.width == screen
+      and row.width >= min(item.min_width, screen)
+  }
+}
+
+// A top-level item is in the main view and has no rail leading to it. From a reply, the rail leads
+// to its parent. If it has no rail, then the rail of the row that links to its view does.
+pub spec fn rails_lead_to_parents(items: [Item], layout: Layout) -> Bool {
+  every at, item in items {
+    layout.places.get(at) is some(place)
+      and row_at(layout.views, place) is some(row)
+      and match item.parent {
+        none => place.view == 0 and row.rails.incoming is none
+        some(parent) => layout.places.get(parent) is some(above)
+          and if row.rails.incoming is none {
+            place.view > 0
+              and opener_of(layout.views, place.view) is some(link)
+              and hangs_from(layout.views, link, above)
+          } else {
+            hangs_from(layout.views, place, above)
+          }
+      }
+  }
+}
+
+// Within a view, an only reply keeps its parent's inset, and one with siblings is a step further
+// in.
+pub spec fn indents_only_at_forks(items: [Item], layout: Layout, steps: Steps) -> Bool {
+  every at, item in items {
+    row_of(layout, at) is some(row)
+      and if row.rails.incoming is none {
+        row.inset == 0
+      } else {
+        item.parent is some(parent)
+          and row_of(layout, parent) is some(above)
+          and if tree.has_two_replies(items, parent) {
+            steps.narrow <= row.inset - above.inset <= steps.wide
+          } else {
+            row.inset == above.inset
+          }
+      }
+  }
+}
+
+// An item links back exactly when its parent is in another view or more than `near_rows` above it.
+pub spec fn links_to_distant_parents(items: [Item], layout: Layout, near_rows: Int) -> Bool {
+  every at, item in items {
+    layout.places.get(at) is some(place)
+      and row_at(layout.views, place) is some(row)
+      and match item.parent {
+        none => row.back_link is none
+        some(parent) => layout.places.get(parent) is some(above)
+          and has_right_back_link(row, place, above, near_rows)
+      }
+  }
+}
+
+spec fn has_right_back_link(row: Row, place: Place, parent: Place, near_rows: Int) -> Bool {
+  if parent.view == place.view and place.row <= parent.row + near_rows {
+    row.back_link is none
+  } else {
+    row.back_link == parent
+  }
+}
+
+// Whether the first item that you meet, going up the incoming rail of `place`, is the one at `top`.
+spec fn hangs_from(views: [View], place: Place, top: Place) -> Bool {
+  top.view == place.view
+    and top.row < place.row
+    and row_at(views, place) is some(row)
+    and row_at(views, top) is some(top_row)
+    and row.rails.incoming == top_row.inset
+    and every at, between in views[place.view].rows {
+      if top.row < at < place.row and between.content is :item(_) { between.inset > top_row.inset }
+    }
+}
+
+// The row that a view says it's opened from, if that row does link to it.
+spec fn opener_of(views: [View], view: Int) -> Place? {
+  if 0 <= view < views.size
+      and views[view].opened_from is some(place)
+      and row_at(views, place) is some(row)
+      and row.content is :continuation(link)
+      and link.view == view {
+    place
+  } else {
+    none
+  }
+}
+
+spec fn row_of(layout: Layout, item: Int) -> Row? {
+  if 0 <= item < layout.places.size { row_at(layout.views, layout.places[item]) } else { none }
+}
+
+spec fn row_at(views: [View], place: Place) -> Row? {
+  if place.view < views.size and place.row < views[place.view].rows.size {
+    views[place.view].rows[place.row]
+  } else {
+    none
+  }
+}
