@@ -84,6 +84,8 @@ pub fn items_of<Comment, Id: Key>(
 // `near_rows` rows above it.
 pub fn lay_out(items: [Item], width: Size, steps: Steps = Steps {}, near_rows: Size = 8) -> Layout
     fails NotATree {
+  claim terminates
+  claim never panics
   claim if fails problem { tree.is_at_fault(items, problem) }
   claim if succeeds { shows_each_item_once(items, result) }
   claim if succeeds { replies_follow_parents(items, result) }
@@ -167,8 +169,14 @@ fn add_row(edit views: List<View>, view: Size, take row: Row) -> Place {
 // The row that stands in for the node `first`, and for the siblings that move along with it. It
 // sits on its parent's rail, since there may be no room to indent it.
 fn link_row(nodes: [Node], indents: [Indent], first: Size, parent_row: Row, view: Size) -> Row {
+  proved require first < nodes.size and indents.size == nodes.size
+  proved require tree.is_in_reading_order(nodes)
+
   var last = first, replies = 1
   while tree.next_sibling(nodes, nodes[last]) is some(next) and indents[next].is_moved {
+    decreases nodes.size - last
+    invariant first <= last < nodes.size and 1 <= replies <= last + 1
+
     last = next
     replies += 1
   }

@@ -95,6 +95,7 @@ pub fn Tree.new(items: [Item]) -> Tree fails NotATree {
       }
     }
 
+    invariant every at, node in nodes { node.end > at }
     invariant every node in nodes { node.is_fork == has_two_replies(items, node.item) }
 
     // Only the open node and its ancestors have replies waiting.
@@ -205,9 +206,10 @@ spec fn stands_for_item(items: [Item], nodes: [Node], at: Int) -> Bool {
 
 // Only its own branch comes between a node and each of its replies.
 pub spec fn is_in_reading_order(nodes: [Node]) -> Bool {
-  (every at, node in nodes {
-    if node.parent is some(parent) { parent < at and are_below(nodes, parent, at) }
-  })
+  (every at, node in nodes { node.end > at })
+    and (every at, node in nodes {
+      if node.parent is some(parent) { parent < at and are_below(nodes, parent, at) }
+    })
     and every at, node in nodes {
       if node.previous_sibling is some(sibling) {
         sibling < at and nodes[sibling].parent == node.parent
