@@ -114,7 +114,7 @@ fn place_nodes(nodes: [Node], indents: [Indent], screen: Size, near_rows: Size) 
     invariant places.size == at and views.size > 0
     invariant nodes_have_rows(nodes, indents, screen, views, places)
     invariant rows_have_nodes(views, places)
-    invariant rows_are_in_order(places)
+    invariant rows_are_in_order(places)  // Kept so that the list matches `are_placed`.
     invariant nodes_are_joined(nodes, indents, views, places)
     invariant links_are_in_order(views, places)
     invariant nodes_link_back(nodes, near_rows, views, places)
@@ -175,7 +175,6 @@ fn link_row(nodes: [Node], indents: [Indent], first: Size, parent_row: Row, view
   var last = first, replies = 1
   while tree.next_sibling(nodes, nodes[last]) is some(next) and indents[next].is_moved {
     decreases nodes.size - last
-    invariant first <= last < nodes.size and 1 <= replies <= last + 1
 
     last = next
     replies += 1

@@ -18,9 +18,7 @@ fn tightest_indents(nodes: [Node], screen: Size, narrow: Size) -> List<Indent> {
   claim result.size == nodes.size and are_tightest(nodes, result, screen, narrow)
 
   var indents = List<Indent>()
-  for at, node in nodes {
-    invariant indents.size == at and are_tightest(nodes, indents, screen, narrow)
-
+  for node in nodes {
     var indent = Indent { inset: 0, is_moved: false }
     if node.parent is some(parent) {
       inset = indents[parent].inset + if nodes[parent].is_fork { narrow } else { 0 }
@@ -46,8 +44,6 @@ fn slack_of_replies(nodes: [Node], tightest: [Indent], screen: Size) -> List<Siz
 
   var slack = List<Size>.filled(nodes.size, screen)
   for at, node in reverse nodes {
-    invariant slack.size == nodes.size and is_slack(nodes, tightest, screen, slack, at)
-
     if node.parent is some(parent) and not tightest[at].is_moved {
       own_slack = screen - tightest[at].inset - least_room(node, screen)
       slack[parent] = min(slack[parent], min(slack[at], own_slack))
@@ -67,7 +63,6 @@ pub fn indent(nodes: [Node], screen: Size, steps: Steps) -> List<Indent> {
   slack = slack_of_replies(nodes, tightest, screen)
   var indents = List<Indent>()
   for at, node in nodes {
-    invariant indents.size == at and follow_the_rules(nodes, indents, screen, steps)
     invariant every done, each in indents { 0 <= each.inset - tightest[done].inset <= slack[done] }
 
     var widened = tightest[at]

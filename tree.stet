@@ -50,8 +50,6 @@ fn link_replies(items: [Item]) -> Replies fails NotATree {
   var first = List<Size>.filled(items.size + 1, items.size)
   var next = List<Size>.filled(items.size, items.size)
   for item in reverse 0..items.size {
-    invariant are_linked(items, Replies { first, next }, item)
-
     owner = items[item].parent else items.size
     next[item] = first[owner]
     first[owner] = item
@@ -76,8 +74,6 @@ pub fn Tree.new(items: [Item]) -> Tree fails NotATree {
   var previous_sibling: Size? = none  // The latest of those replies.
   loop {
     decreases (waiting.sum(item => items.size - item), if open is some(at) { at + 1 } else { 0 })
-    invariant waiting.size == items.size + 1 and positions.size == items.size
-    invariant if open is some(at) { at < nodes.size }
     invariant every owner, item in waiting {
       item == items.size or (item < items.size and owner_of(items, item) == owner)
     }
@@ -95,7 +91,6 @@ pub fn Tree.new(items: [Item]) -> Tree fails NotATree {
       }
     }
 
-    invariant every at, node in nodes { node.end > at }
     invariant every node in nodes { node.is_fork == has_two_replies(items, node.item) }
 
     // Only the open node and its ancestors have replies waiting.
@@ -105,16 +100,12 @@ pub fn Tree.new(items: [Item]) -> Tree fails NotATree {
       }
     }
 
+    // This is what makes the order a reading order.
     invariant every at, node in nodes {
       if node.parent is some(parent) { are_below(nodes, parent, at) }
     }
 
     invariant if previous_sibling is some(at) { at < nodes.size and nodes[at].parent == open }
-    invariant every at, node in nodes {
-      if node.previous_sibling is some(sibling) {
-        sibling < at and nodes[sibling].parent == node.parent
-      }
-    }
 
     owner = if open is some(at) { nodes[at].item } else { items.size }
     item = waiting[owner]

@@ -120,8 +120,6 @@ proof fn later_replies_are_at_forks(items: [Item], thread: Tree, at: Int, parent
   claim thread.nodes[parent].is_fork
 
   prove thread.nodes[parent + 1].parent is some(first) and first == parent
-  prove items[thread.nodes[parent + 1].item].parent == items[thread.nodes[at].item].parent
-  prove thread.nodes[parent + 1].item != thread.nodes[at].item
 }
 
 // Whatever is in a fork's branch is to the right of the fork's rail, or in a later view.
@@ -187,15 +185,6 @@ proof fn nothing_interrupts_rail(
 
   if nodes[at].parent is some(parent) {
     top = places[parent]
-    bottom = if indents[at].is_moved {
-      opener_of(views, places[at].view) else top
-    } else {
-      places[at]
-    }
-
-    prove every other, place in places {
-      if place.view == top.view and top.row < place.row < bottom.row { parent < other < at }
-    }
 
     prove every other, place in places {
       if parent < other < at and place.view == top.view {
