@@ -12,3 +12,13 @@
 5. A reply never looks like its parent's sibling.
 6. Only a real fork costs indentation. An only reply runs straight down.
 7. I'm only sent to another view for a reply that wouldn't fit here even with the narrowest steps.
+
+## Other rules that a user would notice
+- Siblings that stay in a view share an inset, so one deep or wide branch narrows the step for its siblings too. Their own replies can still get wide steps.
+- Only the replies that don't fit move. Consecutive ones share a continuation view, and their siblings stay where they were.
+- A fork still indents a reply whose siblings have all moved.
+- A link row has its parent's inset and width, and counts as a row for `near_rows`.
+- A continuation view doesn't repeat the parent. Its replies start at the left edge, and each has a back link.
+- Continuation views are numbered in the reading order of their first replies.
+- A minimum width of 0 counts as 1, so that the row's marker is on the screen.
+- No items give one empty view, and a screen of width 0 gives rows of width 0.

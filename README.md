@@ -1,3 +1,118 @@
 # deepthreads
 
-A Stet package that lays out deeply nested discussions on narrow screens.
+A Stet package that lays out deeply nested discussions on narrow screens. Give it a tree, a width and the least room that each item needs. It returns each row's inset, the guide rails beside it, and links back to distant parents. You do the drawing, in pixels, columns of text or any other whole unit.
+
+- Only forks are indented. An only reply runs straight down from its parent.
+- Steps are wide where there's room, and the deepest ones narrow first.
+- Replies that wouldn't fit even with the narrowest steps move to a continuation view, and a link takes their place.
+
+This is what `stet run demo/main.stet -- 28` prints:
+
+```text
+● ada: My sourdough comes
+│ out flat. What am I doing
+│ wrong?
+├● bo: How old is the
+││ starter?
+││
+│● ada: Nine days.
+││
+│● bo: Give it another week.
+├● cy: It's overproofed.
+│├● dee: Underproofed,
+│││ surely.
+││├● cy: Look at the crumb.
+│││├● dee: I did. It has
+│││││ tunnels.
+││││└ » 4 more, see view 1
+│││└● gus: What crumb? It's
+│││   a brick.
+││└● eli: Could it be both?
+│└● ada: It had six hours.
+└● hal (to ada): Try a
+ │ stronger flour.
+ ├──● ada: Which?
+ └──● ivy: Rye.
+
+View 1, from view 0
+● cy (to dee): Those come
+│ from the shaping.
+├──● dee: Not with a crust
+│    as pale as that.
+└──● eli: Cy is right about
+     this one.
+● fay (to dee): Tunnels mean
+  it needed longer.
+```
+
+## Using it
+Add it to your program with `stet add PATH_TO_THIS_FOLDER local/deepthreads`.
+
+```stet
+import local/deepthreads { Steps }
+
+data Comment { id: Int, answers: Int?, min_width: Size, text: Text }
+
+fn main() {
+  comments = [
+    Comment { id: 10, answers: none, min_width: 220, text: "Which route?" },
+    Comment { id: 11, answers: 10, min_width: 220, text: "The coast." },
+    Comment { id: 12, answers: 11, min_width: 220, text: "Why?" },
+    Comment { id: 13, answers: 10, min_width: 360, text: "A wide map" },
+  ]
+
+  items = deepthreads.items_of(comments, c => c.id, c => c.answers, c => c.min_width)
+  layout = deepthreads.lay_out(items, 360, Steps { wide: 20, narrow: 8 })
+  for index, view in layout.views {
+    for row in view.rows {
+      label = match row.content {
+        :item(at) => comments[at].text
+        :continuation(link) => "{link.items} more, see view {link.view}"
+      }
+
+      Console.print("view {index}, inset {row.inset}, width {row.width}: {label}")
+    }
+  }
+}
+```
+```text
+view 0, inset 0, width 360: Which route?
+view 0, inset 20, width 340: The coast.
+view 0, inset 20, width 340: Why?
+view 0, inset 0, width 360: 1 more, see view 1
+view 1, inset 0, width 360: A wide map
+```
+
+`lay_out(items, width, steps, near_rows)` takes items in any order, with any number at the top level. An `Item { parent, min_width }` names its parent by position, and `items_of` makes those from your ids. The steps default to 3 and 1, which suit columns of text, so pass your own for pixels. A missing parent, a circle of parents or a repeated id fails with `NotATree`.
+
+`layout.views[0]` is the main view. `layout.places[item]` is the view and row of an item, for scrolling to it, and a continuation view's `opened_from` is the row that links to it.
+
+## Drawing a row
+Draw the rails: without them, an only reply looks like its parent's sibling. demo/drawing.stet does it for a terminal.
+
+| Field | What to draw |
+|-|-|
+| `inset`, `width` | The row's box. It starts with a marker, such as a bullet or an avatar, so count that in `min_width`. |
+| `rails.passing` | A line down the whole row, at each of these insets. |
+| `rails.incoming` | A line from the row's top at this inset, down and across to the marker. At the row's own inset, it comes straight down. |
+| `rails.has_outgoing` | A line from the marker to the row's bottom. |
+| `back_link` | A link to the parent's view and row. It's there if the parent is in another view, or more than `near_rows` rows above, which is 8 by default. |
+
+## What's proved
+These hold for every call of `lay_out`, and rules.stet states them exactly.
+- It finishes without a panic, given the memory. It refuses items only if the one that it names has a missing parent, or never leads to the top level.
+- Every item has exactly one row, and `places` says where.
+- A reply is lower in its parent's view, or else in a later view.
+- An item's row ends at the screen's edge, and has its minimum width, or the whole screen if that's less.
+- Going up a reply's incoming rail, the first item that you meet is its parent. For a reply that has moved, that's true of the row that links to its view. A top-level item is in the main view, with no incoming rail. So every parent can be recovered, and no reply hangs from the same item as its parent does.
+- In its parent's view, an only reply keeps the parent's inset, and a reply with siblings is indented by between the narrow and the wide step.
+- An item has a back link exactly when its parent is distant, and it points to the parent's row.
+
+## What's only tested
+These are checked on every tree of up to five items, at several widths, and on random trees of up to 120.
+- Siblings keep their order, so that the whole original tree can be rebuilt.
+- The passing and outgoing rails join up from row to row, and never cross a row's box.
+- A reply moves only if it wouldn't fit with narrow steps, and each step is the widest that leaves room below it.
+- A link's counts are right, and each continuation view has just one link.
+
+`items_of` and the demo are tested by examples. test/large.stet lays out a million items in each of five shapes, including a chain a million deep. Each took between 0.1 and 0.4 seconds, and the run peaked at 450 MB. Time and memory grow with the number of rows and the rails beside them.
