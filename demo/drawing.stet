@@ -1,12 +1,20 @@
 // Draws a view as text, with a column for each unit of width.
 import deepthreads { Row }
-import extra/ucd/breaks
+import unicode/wrapping
 
 // A marker and the space after it. They're part of a row's width.
 pub const marker_width = 2
 
+// Breaks text at spaces, and inside any word that's too long. It takes each character to be one
+// column wide, as the demo's are.
 pub fn wrap(text: Str, columns: Int) -> List<Text> {
-  breaks.wrap(text, breaks.WrapOptions { columns })
+  var lines = List<Text>()
+  for line in wrapping.at_spaces(text, F64(columns), word => F64(word.char_count())) {
+    characters = line.char_list()
+    for piece in characters.chunks(columns) { lines.push(piece.map(each => "{each}").join("")) }
+  }
+
+  lines
 }
 
 // The lines of one row. Its text is wrapped beside the rails.
