@@ -108,6 +108,10 @@ These hold for every call of `lay_out`, and rules.stet states them exactly.
 - In its parent's view, an only reply keeps the parent's inset, and a reply with siblings is indented by between the narrow and the wide step.
 - An item has a back link exactly when its parent is distant, and it points to the parent's row.
 
+`items_of` is proved for comments and ids that are Ints, with any functions to read them. Its code is the same for your own types.
+- Each comment gets an item at its own position, with its minimum width, and with the position of the comment that it answers.
+- It refuses comments exactly when an id is repeated or a parent's id is unknown, and names a comment that's at fault. It leaves circles for `lay_out` to refuse.
+
 ## What's only tested
 These are checked on every tree of up to five items, at several widths, and on random trees of up to 120.
 - Siblings keep their order, so that the whole original tree can be rebuilt.
@@ -115,4 +119,4 @@ These are checked on every tree of up to five items, at several widths, and on r
 - A reply moves only if it wouldn't fit with narrow steps, and each step is the widest that leaves room below it.
 - A link's counts are right, and each continuation view has just one link.
 
-`items_of` and the demo are tested by examples. test/large.stet lays out a million items in each of five shapes, including a chain a million deep. Each took between 0.1 and 0.4 seconds, and the run peaked at 450 MB. Time and memory grow with the number of rows and the rails beside them.
+`items_of` is compared with a plain search on ids that are text, and the demo is tested by examples. test/large.stet lays out a million items in each of five shapes, including a chain a million deep. Each took between 0.1 and 0.4 seconds, and the run peaked at 450 MB. Time and memory grow with the number of rows and the rails beside them.

@@ -59,8 +59,21 @@ pub fn items_of<Comment, Id: Key>(
   parent_id_of: fn(Comment) -> Id?,
   min_width_of: fn(Comment) -> Size,
 ) -> List<Item> fails NotATree {
+  spec ids = comments.map(comment => id_of(comment))
+  spec parent_ids = comments.map(comment => parent_id_of(comment))
+  spec min_widths = comments.map(comment => min_width_of(comment))
+
+  claim terminates
+  claim never panics
+  claim if fails problem { has_bad_id(ids, parent_ids, problem) }
+  claim if succeeds { are_distinct(ids) and result.size == comments.size }
+  claim if succeeds { are_items_for(ids, parent_ids, min_widths, result) }
+
   var positions = Map<Id, Size>()
   for at, comment in comments {
+    invariant every done in 0..at { positions.get(ids[done]) == done }
+    invariant every id, position in positions { position < at and ids[position] == id }
+
     id = id_of(comment)
     if positions.has(id) { fail :duplicate_id(at) }
     positions.put(id, at)
@@ -68,6 +81,9 @@ pub fn items_of<Comment, Id: Key>(
 
   var items = List<Item>()
   for at, comment in comments {
+    invariant items.size == at
+    invariant are_items_for(ids, parent_ids, min_widths, items)
+
     var parent: Size? = none
     if parent_id_of(comment) is some(id) {
       parent = positions.get(id) else fail :missing_parent(at)
