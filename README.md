@@ -106,6 +106,7 @@ These hold for every call of `lay_out`, and rules.stet states them exactly.
 - An item's row ends at the screen's edge, and has its minimum width, or the whole screen if that's less.
 - Going up a reply's incoming rail, the first item that you meet is its parent. For a reply that has moved, that's true of the row that links to its view. A top-level item is in the main view, with no incoming rail. So every parent can be recovered, and no reply hangs from the same item as its parent does.
 - In its parent's view, an only reply keeps the parent's inset, and a reply with siblings is indented by between the narrow and the wide step.
+- A reply moves to another view exactly when it wouldn't fit in its parent's, even if every step on the way to it were narrow.
 - An item has a back link exactly when its parent is distant, and it points to the parent's row.
 
 `items_of` is proved for comments and ids that are Ints, with any functions to read them. Its code is the same for your own types.
@@ -116,7 +117,7 @@ These hold for every call of `lay_out`, and rules.stet states them exactly.
 These are checked on every tree of up to five items, at several widths, and on random trees of up to 120.
 - Siblings keep their order, so that the whole original tree can be rebuilt.
 - The passing and outgoing rails join up from row to row, and never cross a row's box.
-- A reply moves only if it wouldn't fit with narrow steps, and each step is the widest that leaves room below it.
+- Each step is the widest that leaves room below it.
 - A link's counts are right, and each continuation view has just one link.
 
 `items_of` is compared with a plain search on ids that are text, and the demo is tested by examples. test/large.stet lays out a million items in each of five shapes, including a chain a million deep. Each took between 0.1 and 0.4 seconds, and the run peaked at 450 MB. Time and memory grow with the number of rows and the rails beside them.

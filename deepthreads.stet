@@ -108,6 +108,10 @@ pub fn lay_out(items: [Item], width: Size, steps: Steps = Steps {}, near_rows: S
   claim if succeeds { gives_each_item_room(items, result, width) }
   claim if succeeds { rails_lead_to_parents(items, result) }
   claim if succeeds { indents_only_at_forks(items, result, steps) }
+  claim if succeeds {
+    moves_only_what_cannot_fit(items, result, width, steps.narrow)
+  }
+
   claim if succeeds { links_to_distant_parents(items, result, near_rows) }
 
   thread = Tree.new(items)
@@ -115,6 +119,7 @@ pub fn lay_out(items: [Item], width: Size, steps: Steps = Steps {}, near_rows: S
   by_node = place_nodes(thread.nodes, indents, width, near_rows)
   proof rails_are_unbroken(items, thread, indents, width, steps, near_rows, by_node)
   places = thread.positions.map(at => by_node.places[at])
+  proof moves_are_needed(items, thread, indents, width, steps.narrow, by_node, places)
   Layout { views: take by_node.views, places }
 }
 

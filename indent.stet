@@ -16,9 +16,12 @@ fn least_room(node: Node, screen: Size) -> Size { min(max(node.min_width, 1), sc
 fn tightest_indents(nodes: [Node], screen: Size, narrow: Size) -> List<Indent> {
   proved require parents_come_first(nodes)
   claim result.size == nodes.size and are_tightest(nodes, result, screen, narrow)
+  claim move_only_for_room(nodes, result, screen, narrow)
 
   var indents = List<Indent>()
   for node in nodes {
+    invariant every at, each in indents { each.inset == least_inset(nodes, at, screen, narrow) }
+
     var indent = Indent { inset: 0, is_moved: false }
     if node.parent is some(parent) {
       inset = indents[parent].inset + if nodes[parent].is_fork { narrow } else { 0 }
@@ -58,6 +61,7 @@ fn slack_of_replies(nodes: [Node], tightest: [Indent], screen: Size) -> List<Siz
 pub fn indent(nodes: [Node], screen: Size, steps: Steps) -> List<Indent> {
   proved require parents_come_first(nodes)
   claim result.size == nodes.size and follow_the_rules(nodes, result, screen, steps)
+  claim move_only_for_room(nodes, result, screen, steps.narrow)
 
   tightest = tightest_indents(nodes, screen, steps.narrow)
   slack = slack_of_replies(nodes, tightest, screen)
@@ -93,6 +97,34 @@ pub spec fn follow_the_rules(nodes: [Node], indents: [Indent], screen: Int, step
           each.inset == indents[parent].inset
         }
     }
+  }
+}
+
+// A reply moves exactly when it would have no room, even if every step on the way were narrow.
+pub spec fn move_only_for_room(nodes: [Node], indents: [Indent], screen: Int, narrow: Int) -> Bool {
+  indents.size <= nodes.size and every at, each in indents {
+    if nodes[at].parent is some(parent) {
+      parent < at
+        and each.is_moved == not has_room(
+          nodes[at],
+          least_inset(nodes, parent, screen, narrow)
+            + if nodes[parent].is_fork { narrow } else { 0 },
+          screen,
+        )
+    }
+  }
+}
+
+// Where a node starts if every step is narrow. One that has no room there starts again at the edge.
+pub spec fn least_inset(nodes: [Node], at: Int, screen: Int, narrow: Int) -> Int {
+  decreases max(at, 0)
+
+  if 0 <= at < nodes.size and nodes[at].parent is some(parent) and parent < at {
+    inset = least_inset(nodes, parent, screen, narrow)
+      + if nodes[parent].is_fork { narrow } else { 0 }
+    if has_room(nodes[at], inset, screen) { inset } else { 0 }
+  } else {
+    0
   }
 }
 

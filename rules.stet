@@ -109,6 +109,52 @@ pub spec fn indents_only_at_forks(items: [Item], layout: Layout, steps: Steps) -
   }
 }
 
+// A reply stays in its parent's view exactly when it would fit there, if every step were narrow.
+pub spec fn moves_only_what_cannot_fit(
+  items: [Item],
+  layout: Layout,
+  screen: Int,
+  narrow: Int,
+) -> Bool {
+  every at, item in items {
+    if item.parent is some(parent) {
+      layout.places.get(parent) is some(above)
+        and layout.places.get(at) is some(below)
+        and (above.view == below.view) == fits_at(
+          item,
+          narrowest_inset(items, layout.places, parent, narrow)
+            + narrowest_step(items, parent, narrow),
+          screen,
+        )
+    }
+  }
+}
+
+// Where an item would start in its view, if each fork above it there took the narrow step.
+spec fn narrowest_inset(items: [Item], places: [Place], item: Int, narrow: Int) -> Int {
+  decreases if 0 <= item < places.size { places[item].row } else { 0 }
+
+  if 0 <= item < items.size
+      and item < places.size
+      and items[item].parent is some(parent)
+      and parent < places.size
+      and places[parent].view == places[item].view
+      and places[parent].row < places[item].row {
+    narrowest_inset(items, places, parent, narrow) + narrowest_step(items, parent, narrow)
+  } else {
+    0
+  }
+}
+
+spec fn narrowest_step(items: [Item], parent: Int, narrow: Int) -> Int {
+  if tree.has_two_replies(items, parent) { narrow } else { 0 }
+}
+
+// Anything fits at the left edge, since no other place would give it more room.
+spec fn fits_at(item: Item, inset: Int, screen: Int) -> Bool {
+  inset == 0 or inset + max(item.min_width, 1) <= screen
+}
+
 // An item links back exactly when its parent is in another view or more than `near_rows` above it.
 pub spec fn links_to_distant_parents(items: [Item], layout: Layout, near_rows: Int) -> Bool {
   every at, item in items {

@@ -223,3 +223,57 @@ proof fn rails_are_unbroken(
     )
   }
 }
+
+spec fn are_by_item(thread: Tree, by_node: [Place], by_item: [Place]) -> Bool {
+  by_item.size == thread.positions.size
+    and every item, at in thread.positions { at < by_node.size and by_item[item] == by_node[at] }
+}
+
+proof fn narrowest_is_least(
+  items: [Item],
+  thread: Tree,
+  indents: [Indent],
+  screen: Int,
+  narrow: Int,
+  by_node: Layout,
+  places: [Place],
+  at: Int,
+) {
+  require tree.is_tree_of(items, thread) and are_by_item(thread, by_node.places, places)
+  require indents.size == thread.nodes.size and by_node.places.size == thread.nodes.size
+  require indent.move_only_for_room(thread.nodes, indents, screen, narrow)
+  require nodes_are_joined(thread.nodes, indents, by_node.views, by_node.places)
+    and rows_are_in_order(by_node.places)
+  require 0 <= at < thread.nodes.size
+  claim narrowest_inset(items, places, thread.nodes[at].item, narrow)
+    == indent.least_inset(thread.nodes, at, screen, narrow)
+  decreases at
+
+  if thread.nodes[at].parent is some(parent) {
+    narrowest_is_least(items, thread, indents, screen, narrow, by_node, places, parent)
+  }
+}
+
+proof fn moves_are_needed(
+  items: [Item],
+  thread: Tree,
+  indents: [Indent],
+  screen: Int,
+  narrow: Int,
+  by_node: Layout,
+  places: [Place],
+) {
+  require tree.is_tree_of(items, thread) and are_by_item(thread, by_node.places, places)
+  require indents.size == thread.nodes.size and by_node.places.size == thread.nodes.size
+  require indent.move_only_for_room(thread.nodes, indents, screen, narrow)
+  require nodes_are_joined(thread.nodes, indents, by_node.views, by_node.places)
+    and rows_are_in_order(by_node.places)
+  claim moves_only_what_cannot_fit(items, Layout { views: by_node.views, places }, screen, narrow)
+
+  prove every at, node in thread.nodes {
+    narrowest_inset(items, places, node.item, narrow)
+      == indent.least_inset(thread.nodes, at, screen, narrow)
+  } by {
+    narrowest_is_least(items, thread, indents, screen, narrow, by_node, places, at)
+  }
+}
