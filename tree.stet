@@ -65,6 +65,10 @@ pub fn Tree.new(items: [Item]) -> Tree fails NotATree {
     is_tree_of(items, result) and is_in_reading_order(result.nodes)
   }
 
+  claim if succeeds {
+    has_exact_branches(result.nodes) and keeps_sibling_order(result.nodes)
+  }
+
   claim if fails problem { is_at_fault(items, problem) }
 
   replies = link_replies(items)
@@ -106,6 +110,17 @@ pub fn Tree.new(items: [Item]) -> Tree fails NotATree {
     }
 
     invariant if previous_sibling is some(at) { at < nodes.size and nodes[at].parent == open }
+
+    // A node's `end` is right, unless it's the open node or an ancestor of that.
+    invariant if open is some(deepest) { are_below(nodes, deepest, nodes.size) }
+    invariant every at in 0..nodes.size {
+      (open is some(deepest) and at <= deepest and are_below(nodes, at, nodes.size))
+        or has_right_end(nodes, at)
+    }
+
+    invariant comes_next(nodes, open, previous_sibling, nodes.size)
+    invariant every at, node in nodes { comes_next(nodes, node.parent, node.previous_sibling, at) }
+    invariant keeps_sibling_order(nodes)
 
     owner = if open is some(at) { nodes[at].item } else { items.size }
     item = waiting[owner]
@@ -213,4 +228,38 @@ pub spec fn are_below(nodes: [Node], top: Int, end: Int) -> Bool {
   every at, node in nodes {
     if top < at < end { node.parent is some(parent) and parent >= top }
   }
+}
+
+// Each node says where its branch ends, and which sibling's branch ends just before it.
+pub spec fn has_exact_branches(nodes: [Node]) -> Bool {
+  every at, node in nodes {
+    has_right_end(nodes, at) and comes_next(nodes, node.parent, node.previous_sibling, at)
+  }
+}
+
+spec fn has_right_end(nodes: [Node], top: Int) -> Bool {
+  if not 0 <= top < nodes.size { return false }
+  end = nodes[top].end
+  top < end <= nodes.size and are_below(nodes, top, end) and parent_of(nodes, end) < top
+}
+
+// Whether `at` is just after the previous sibling's branch, or if there's none, after the parent.
+spec fn comes_next(nodes: [Node], parent: Size?, previous_sibling: Size?, at: Int) -> Bool {
+  match previous_sibling {
+    some(sibling) => sibling < nodes.size and nodes[sibling].end == at
+    none => if parent is some(above) { at == above + 1 } else { at == 0 }
+  }
+}
+
+pub spec fn keeps_sibling_order(nodes: [Node]) -> Bool {
+  every a, one in nodes {
+    every b, other in nodes {
+      if a < b and one.parent == other.parent { one.item < other.item }
+    }
+  }
+}
+
+// This is -1 at the top level and past the last node, where every branch has ended.
+pub spec fn parent_of(nodes: [Node], at: Int) -> Int {
+  if 0 <= at < nodes.size and nodes[at].parent is some(parent) { parent } else { -1 }
 }
