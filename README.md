@@ -103,7 +103,8 @@ These hold for every call of `lay_out`, and rules.stet states them exactly.
 - It finishes without a panic, given the memory. It refuses items only if the one that it names has a missing parent, or never leads to the top level.
 - Every item has exactly one row, and `places` says where.
 - A reply is lower in its parent's view, or else in a later view.
-- An item's row ends at the screen's edge, and has its minimum width, or the whole screen if that's less.
+- Every row ends at the screen's edge, whether it's an item's or a link's. An item has its minimum width, and at least 1, or the whole screen if that's less.
+- Each continuation view has some rows and just one link, in an earlier view. A link has its parent's inset and width.
 - Going up a reply's incoming rail, the first item that you meet is its parent. For a reply that has moved, that's true of the row that links to its view. A top-level item is in the main view, with no incoming rail. So every parent can be recovered, and no reply hangs from the same item as its parent does.
 - In its parent's view, an only reply keeps the parent's inset, and a reply with siblings is indented by between the narrow and the wide step.
 - A reply moves to another view exactly when it wouldn't fit in its parent's, even if every step on the way to it were narrow.
@@ -118,6 +119,6 @@ These are checked on every tree of up to five items, at several widths, and on r
 - Siblings keep their order, so that the whole original tree can be rebuilt.
 - The passing and outgoing rails join up from row to row, and never cross a row's box.
 - Each step is the widest that leaves room below it.
-- A link's counts are right, and each continuation view has just one link.
+- A link's counts are right.
 
 `items_of` is compared with a plain search on ids that are text, and the demo is tested by examples. test/large.stet lays out a million items in each of five shapes, including a chain a million deep. Each took between 0.1 and 0.4 seconds, and the run peaked at 450 MB. Time and memory grow with the number of rows and the rails beside them.

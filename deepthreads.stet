@@ -106,6 +106,8 @@ pub fn lay_out(items: [Item], width: Size, steps: Steps = Steps {}, near_rows: S
   claim if succeeds { shows_each_item_once(items, result) }
   claim if succeeds { replies_follow_parents(items, result) }
   claim if succeeds { gives_each_item_room(items, result, width) }
+  claim if succeeds { rows_end_at_edge(result.views, width) }
+  claim if succeeds { links_each_view_once(result.views) }
   claim if succeeds { rails_lead_to_parents(items, result) }
   claim if succeeds { indents_only_at_forks(items, result, steps) }
   claim if succeeds {
@@ -123,22 +125,29 @@ pub fn lay_out(items: [Item], width: Size, steps: Steps = Steps {}, near_rows: S
   Layout { views: take by_node.views, places }
 }
 
-// The result's `places` are in the order of the nodes, and not yet of the items.
-fn place_nodes(nodes: [Node], indents: [Indent], screen: Size, near_rows: Size) -> Layout {
+// A layout whose `places` are in the order of the nodes, and not yet of the items. For the proofs,
+// `owners` has a node for each row: the one that it shows, or the first that it links to.
+data Placed { views: List<View>, places: List<Place>, owners: ProofOnly<List<List<Size>>> }
+
+fn place_nodes(nodes: [Node], indents: [Indent], screen: Size, near_rows: Size) -> Placed {
   proved require can_place(nodes, indents, screen)
   claim result.places.size == nodes.size
   claim are_placed(nodes, indents, screen, near_rows, result.views, result.places)
+  claim rows_match_nodes(nodes, indents, result.views, result.places, result.owners)
 
   var views: List<View> = [View { rows: [], opened_from: none }]
   var places = List<Place>()
+  spec var owners: List<List<Size>> = [[]]
   for at, node in nodes {
     invariant places.size == at and views.size > 0
-    invariant nodes_have_rows(nodes, indents, screen, views, places)
-    invariant rows_have_nodes(views, places)
-    invariant rows_are_in_order(places)  // Kept so that the list matches `are_placed`.
+    invariant nodes_have_rows(nodes, indents, views, places)
+    invariant rows_end_at_edge(views, screen)
     invariant nodes_are_joined(nodes, indents, views, places)
-    invariant links_are_in_order(views, places)
     invariant nodes_link_back(nodes, near_rows, views, places)
+    invariant owners_are_in_order(views, places, owners)
+    invariant rows_have_owners(nodes, indents, views, places, owners)
+    invariant nodes_own_rows(nodes, indents, views, places, owners)
+    invariant views_start_with_runs(nodes, indents, views, places, owners)
 
     var view: Size = 0
     if node.parent is some(parent) {
@@ -152,6 +161,7 @@ fn place_nodes(nodes: [Node], indents: [Indent], screen: Size, near_rows: Size) 
         link = link_row(nodes, indents, at, views[home.view].rows[home.row], view)
         opened_from = add_row(edit views, home.view, link)
         views.push(View { rows: [], opened_from })
+        spec owners = owners.with_item_at(home.view, owners[home.view] + [at]) + [[]]
       }
     }
 
@@ -172,9 +182,10 @@ fn place_nodes(nodes: [Node], indents: [Indent], screen: Size, near_rows: Size) 
     inset = indents[at].inset
     row = Row { content: :item(node.item), inset, width: screen - inset, rails, back_link }
     places.push(add_row(edit views, view, row))
+    spec owners = owners.with_item_at(view, owners[view] + [at])
   }
 
-  Layout { views, places }
+  Placed { views, places, owners: proof_only(owners) }
 }
 
 fn is_distant(parent: Place, reply: Place, near_rows: Size) -> Bool {

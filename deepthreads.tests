@@ -37,6 +37,12 @@ test "siblings that move together share a view, and its link keeps their place" 
   expect layout.places[6] == Place { view: 1, row: 2 }
 }
 
+test "a link has its parent's inset and width" {
+  layout = lay_out(items([(none, 5), (0, 5), (1, 20), (0, 5)]), 20)
+  row = layout.views[0].rows[2]
+  expect (row.content, row.inset, row.width, row.back_link) == (link(1, 1, 1), 3, 17, none)
+}
+
 test "a continuation can be continued, and its link counts all that's beyond it" {
   layout = lay_out(items([(none, 9), (0, 9), (0, 9), (1, 9), (1, 9)]), 9)
   expect layout.views.map(contents)

@@ -61,13 +61,39 @@ pub spec fn replies_follow_parents(items: [Item], layout: Layout) -> Bool {
   }
 }
 
-// An item's row ends at the screen's edge, and has its minimum width or else the whole screen.
+// An item has its minimum width, and room for its marker, or else the whole screen.
 pub spec fn gives_each_item_room(items: [Item], layout: Layout, screen: Int) -> Bool {
   every at, item in items {
-    row_of(layout, at) is some(row)
-      and row.inset + row.width == screen
-      and row.width >= min(item.min_width, screen)
+    row_of(layout, at) is some(row) and row.width >= min(max(item.min_width, 1), screen)
   }
+}
+
+// This covers the rows of links, as well as of items.
+pub spec fn rows_end_at_edge(views: [View], screen: Int) -> Bool {
+  every view in views {
+    every row in view.rows { row.inset + row.width == screen }
+  }
+}
+
+// Each link opens a later view, and each view but the main one has some rows and just one link. A
+// link sits on the rail that it hangs from, and has no back link.
+pub spec fn links_each_view_once(views: [View]) -> Bool {
+  views.size > 0
+    and views[0].opened_from is none
+    and (every index in 1..views.size {
+      views[index].rows.size > 0 and opener_of(views, index) is not none
+    })
+    and every view_index, view in views {
+      every row_index, row in view.rows {
+        if row.content is :continuation(link) {
+          link.view > view_index
+            and opener_of(views, link.view) is some(opener)
+            and is_at(opener, view_index, row_index)
+            and row.rails.incoming == row.inset
+            and row.back_link is none
+        }
+      }
+    }
 }
 
 // A top-level item is in the main view and has no rail leading to it. From a reply, the rail leads
@@ -212,3 +238,5 @@ spec fn row_at(views: [View], place: Place) -> Row? {
     none
   }
 }
+
+spec fn is_at(place: Place, view: Int, row: Int) -> Bool { place.view == view and place.row == row }

@@ -73,6 +73,7 @@ fn check_item(case: Case, layout: Layout, item: Size) {
 fn check_indentation(case: Case) {
   layout = deepthreads.lay_out(case.items, case.screen, case.steps) catch e { panic("{e}") }
   for item in 0..case.items.size { check_item(case, layout, item) }
+  expect layout.views.all(view => view.rows.all(row => row.inset + row.width == case.screen))
 }
 
 test "every small tree is indented by the rules" { threads.each_small_case(check_indentation) }
