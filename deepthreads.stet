@@ -4,7 +4,7 @@
 
 pub module
 
-part rules, proofs/deepthreads
+part rules, proofs/deepthreads, proofs/parents, proofs/room
 
 import ./indent { Indent }
 import ./tree { Node, Tree }
@@ -119,10 +119,16 @@ pub fn lay_out(items: [Item], width: Size, steps: Steps = Steps {}, near_rows: S
   thread = Tree.new(items)
   indents = indent.indent(thread.nodes, width, steps)
   by_node = place_nodes(thread.nodes, indents, width, near_rows)
-  proof rails_are_unbroken(items, thread, indents, width, steps, near_rows, by_node)
   places = thread.positions.map(at => by_node.places[at])
-  proof moves_are_needed(items, thread, indents, width, steps.narrow, by_node, places)
-  Layout { views: take by_node.views, places }
+  spec draft = draft_of(thread.nodes, indents, by_node)
+  layout = Layout { views: take by_node.views, places }
+  proof {
+    steps_indent_forks(items, thread, draft, width, steps)
+    rails_find_parents(items, thread, draft, layout)
+    moves_are_needed(items, thread, draft, layout, width, steps.narrow)
+  }
+
+  layout
 }
 
 // A layout whose `places` are in the order of the nodes, and not yet of the items. For the proofs,
@@ -131,23 +137,20 @@ data Placed { views: List<View>, places: List<Place>, owners: ProofOnly<List<Lis
 
 fn place_nodes(nodes: [Node], indents: [Indent], screen: Size, near_rows: Size) -> Placed {
   proved require can_place(nodes, indents, screen)
-  claim result.places.size == nodes.size
-  claim are_placed(nodes, indents, screen, near_rows, result.views, result.places)
-  claim rows_match_nodes(nodes, indents, result.views, result.places, result.owners)
+  claim draft_of(nodes, indents, result).is_complete()
+  claim draft_of(nodes, indents, result).nodes_link_back(near_rows)
+  claim rows_end_at_edge(result.views, screen)
 
   var views: List<View> = [View { rows: [], opened_from: none }]
   var places = List<Place>()
   spec var owners: List<List<Size>> = [[]]
   for at, node in nodes {
-    invariant places.size == at and views.size > 0
-    invariant nodes_have_rows(nodes, indents, views, places)
-    invariant rows_end_at_edge(views, screen)
-    invariant nodes_are_joined(nodes, indents, views, places)
-    invariant nodes_link_back(nodes, near_rows, views, places)
-    invariant owners_are_in_order(views, places, owners)
-    invariant rows_have_owners(nodes, indents, views, places, owners)
-    invariant nodes_own_rows(nodes, indents, views, places, owners)
-    invariant views_start_with_runs(nodes, indents, views, places, owners)
+    spec draft = Draft { nodes, indents, views, places, owners }
+
+    invariant places.size == at and rows_end_at_edge(views, screen)
+    invariant draft.nodes_have_rows(), draft.nodes_are_joined(), draft.nodes_link_back(near_rows)
+    invariant draft.owners_are_in_order(), draft.rows_have_owners(), draft.nodes_own_rows()
+    invariant draft.views_start_with_runs()
 
     var view: Size = 0
     if node.parent is some(parent) {
