@@ -106,6 +106,7 @@ These hold for every call of `lay_out`, and rules.stet states them exactly.
 - Every row ends at the screen's edge, whether it's an item's or a link's. An item has its minimum width, and at least 1, or the whole screen if that's less.
 - Each continuation view has some rows and just one link, in an earlier view. A link has its parent's inset and width.
 - Going up a reply's incoming rail, the first item that you meet is its parent. For a reply that has moved, that's true of the row that links to its view. A top-level item is in the main view, with no incoming rail. So every parent can be recovered, and no reply hangs from the same item as its parent does.
+- Siblings keep their order, and so do top-level items, if you read each continuation view where its link is. With the parents, that gives back the whole tree.
 - In its parent's view, an only reply keeps the parent's inset, and a reply with siblings is indented by between the narrow and the wide step.
 - A reply moves to another view exactly when it wouldn't fit in its parent's, even if every step on the way to it were narrow.
 - An item has a back link exactly when its parent is distant, and it points to the parent's row.
@@ -116,7 +117,6 @@ These hold for every call of `lay_out`, and rules.stet states them exactly.
 
 ## What's only tested
 These are checked on every tree of up to five items, at several widths, and on random trees of up to 120.
-- Siblings keep their order, so that the whole original tree can be rebuilt.
 - The passing and outgoing rails join up from row to row, and never cross a row's box.
 - Each step is the widest that leaves room below it.
 - A link's counts are right.

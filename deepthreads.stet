@@ -4,7 +4,7 @@
 
 pub module
 
-part rules, proofs/deepthreads, proofs/parents, proofs/room
+part rules, proofs/deepthreads, proofs/parents, proofs/room, proofs/siblings
 
 import ./indent { Indent }
 import ./tree { Node, Tree }
@@ -109,6 +109,7 @@ pub fn lay_out(items: [Item], width: Size, steps: Steps = Steps {}, near_rows: S
   claim if succeeds { rows_end_at_edge(result.views, width) }
   claim if succeeds { links_each_view_once(result.views) }
   claim if succeeds { rails_lead_to_parents(items, result) }
+  claim if succeeds { keeps_order_of_siblings(items, result) }
   claim if succeeds { indents_only_at_forks(items, result, steps) }
   claim if succeeds {
     moves_only_what_cannot_fit(items, result, width, steps.narrow)
@@ -125,6 +126,7 @@ pub fn lay_out(items: [Item], width: Size, steps: Steps = Steps {}, near_rows: S
   proof {
     steps_indent_forks(items, thread, draft, width, steps)
     rails_find_parents(items, thread, draft, layout)
+    siblings_stay_in_order(items, thread, draft, layout)
     moves_are_needed(items, thread, draft, layout, width, steps.narrow)
   }
 

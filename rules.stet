@@ -116,6 +116,35 @@ pub spec fn rails_lead_to_parents(items: [Item], layout: Layout) -> Bool {
   }
 }
 
+// Siblings are met in the order that they're listed in, and so are top-level items.
+pub spec fn keeps_order_of_siblings(items: [Item], layout: Layout) -> Bool {
+  every a, one in items {
+    every b, other in items {
+      if a < b and one.parent == other.parent { is_read_before(layout, a, b) }
+    }
+  }
+}
+
+// Either the rows that stand for the two siblings are in order, or that's the same link for both,
+// and they're in order behind it.
+spec fn is_read_before(layout: Layout, one: Int, other: Int) -> Bool {
+  layout.places.get(one) is some(first)
+    and layout.places.get(other) is some(second)
+    and stand_in_for(layout.views, first) is some(upper)
+    and stand_in_for(layout.views, second) is some(lower)
+    and (is_above(upper, lower) or (upper == lower and is_above(first, second)))
+}
+
+// Where an item is met among its siblings: at its own row, or if it has moved, at its view's link.
+spec fn stand_in_for(views: [View], place: Place) -> Place? {
+  row = try row_at(views, place)
+  if place.view > 0 and row.rails.incoming is none { opener_of(views, place.view) } else { place }
+}
+
+spec fn is_above(upper: Place, lower: Place) -> Bool {
+  upper.view == lower.view and upper.row < lower.row
+}
+
 // Within a view, an only reply keeps its parent's inset, and one with siblings is a step further
 // in.
 pub spec fn indents_only_at_forks(items: [Item], layout: Layout, steps: Steps) -> Bool {
