@@ -4,7 +4,7 @@
 
 pub module
 
-part rules, proofs/deepthreads, proofs/parents, proofs/room, proofs/siblings
+part rules, proofs/deepthreads, proofs/parents, proofs/room, proofs/siblings, proofs/views
 
 import ./indent { Indent }
 import ./tree { Node, Tree }
@@ -108,6 +108,7 @@ pub fn lay_out(items: [Item], width: Size, steps: Steps = Steps {}, near_rows: S
   claim if succeeds { gives_each_item_room(items, result, width) }
   claim if succeeds { rows_end_at_edge(result.views, width) }
   claim if succeeds { links_each_view_once(result.views) }
+  claim if succeeds { links_have_right_counts(result.views) }
   claim if succeeds { rails_lead_to_parents(items, result) }
   claim if succeeds { keeps_order_of_siblings(items, result) }
   claim if succeeds { indents_only_at_forks(items, result, steps) }
@@ -127,6 +128,7 @@ pub fn lay_out(items: [Item], width: Size, steps: Steps = Steps {}, near_rows: S
     steps_indent_forks(items, thread, draft, width, steps)
     rails_find_parents(items, thread, draft, layout)
     siblings_stay_in_order(items, thread, draft, layout)
+    links_count_their_views(draft)
     moves_are_needed(items, thread, draft, layout, width, steps.narrow)
   }
 
@@ -152,7 +154,7 @@ fn place_nodes(nodes: [Node], indents: [Indent], screen: Size, near_rows: Size) 
     invariant places.size == at and rows_end_at_edge(views, screen)
     invariant draft.nodes_have_rows(), draft.nodes_are_joined(), draft.nodes_link_back(near_rows)
     invariant draft.owners_are_in_order(), draft.rows_have_owners(), draft.nodes_own_rows()
-    invariant draft.views_start_with_runs()
+    invariant draft.views_start_with_runs(), draft.links_describe_runs()
 
     var view: Size = 0
     if node.parent is some(parent) {
@@ -207,16 +209,25 @@ fn add_row(edit views: List<View>, view: Size, take row: Row) -> Place {
 // sits on its parent's rail, since there may be no room to indent it.
 fn link_row(nodes: [Node], indents: [Indent], first: Size, parent_row: Row, view: Size) -> Row {
   proved require first < nodes.size and indents.size == nodes.size
-  proved require tree.is_in_reading_order(nodes)
+  proved require tree.is_in_reading_order(nodes) and tree.has_exact_branches(nodes)
+  proved require nodes[first].parent is not none and indents[first].is_moved
+  claim describes_run(nodes, indents, first, result)
 
   var last = first, replies = 1
   while tree.next_sibling(nodes, nodes[last]) is some(next) and indents[next].is_moved {
     decreases nodes.size - last
+    invariant first <= last < nodes.size
+      and nodes[last].parent == nodes[first].parent
+      and indents[last].is_moved
+    invariant are_in_run(nodes, indents, first, nodes[last].end)
+    invariant replies == siblings_before(nodes, first, last + 1)
 
+    proof no_siblings_between(nodes, first, last + 1, next)
     last = next
     replies += 1
   }
 
+  proof no_siblings_between(nodes, first, last + 1, nodes[last].end)
   Row {
     content: :continuation(Continuation { view, replies, items: nodes[last].end - first }),
     inset: parent_row.inset,

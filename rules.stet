@@ -96,6 +96,29 @@ pub spec fn links_each_view_once(views: [View]) -> Bool {
     }
 }
 
+// A link counts the replies that head its view, and all the items there and in further views.
+pub spec fn links_have_right_counts(views: [View]) -> Bool {
+  every view in views {
+    every row in view.rows {
+      if row.content is :continuation(link) {
+        link.view < views.size and counts_view(link, views[link.view])
+      }
+    }
+  }
+}
+
+spec fn counts_view(link: Continuation, view: View) -> Bool {
+  link.replies == view.rows.count(row => row.rails.incoming is none)
+    and link.items == view.rows.sum(row => items_in(row))
+}
+
+spec fn items_in(row: Row) -> Int {
+  match row.content {
+    :item(_) => 1
+    :continuation(link) => link.items
+  }
+}
+
 // A top-level item is in the main view and has no rail leading to it. From a reply, the rail leads
 // to its parent. If it has no rail, then the rail of the row that links to its view does.
 pub spec fn rails_lead_to_parents(items: [Item], layout: Layout) -> Bool {

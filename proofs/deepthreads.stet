@@ -16,9 +16,12 @@ spec fn draft_of(nodes: [Node], indents: [Indent], placed: Placed) -> Draft {
 }
 
 spec fn can_place(nodes: [Node], indents: [Indent], screen: Int) -> Bool {
-  indents.size == nodes.size and tree.is_in_reading_order(nodes) and every at, each in indents {
-    each.inset <= screen and (nodes[at].parent is not none or not each.is_moved)
-  }
+  indents.size == nodes.size
+    and tree.is_in_reading_order(nodes)
+    and tree.has_exact_branches(nodes)
+    and every at, each in indents {
+      each.inset <= screen and (nodes[at].parent is not none or not each.is_moved)
+    }
 }
 
 spec fn Draft.is_complete(self) -> Bool {
@@ -30,6 +33,7 @@ spec fn Draft.is_complete(self) -> Bool {
     and @rows_have_owners()
     and @nodes_own_rows()
     and @views_start_with_runs()
+    and @links_describe_runs()
 }
 
 spec fn Draft.nodes_have_rows(self) -> Bool {
@@ -125,6 +129,16 @@ spec fn Draft.views_start_with_runs(self) -> Bool {
   }
 }
 
+spec fn Draft.links_describe_runs(self) -> Bool {
+  every view_index, view in @views {
+    every row_index, row in view.rows {
+      if row.content is :continuation(_) {
+        describes_run(@nodes, @indents, @owner_at(view_index, row_index), row)
+      }
+    }
+  }
+}
+
 spec fn Draft.owner_at(self, view: Int, row: Int) -> Int {
   if 0 <= view < @owners.size and 0 <= row < @owners[view].size { @owners[view][row] } else { -1 }
 }
@@ -134,6 +148,52 @@ spec fn starts_run(nodes: [Node], indents: [Indent], at: Int) -> Bool {
   0 <= at < nodes.size
     and is_moved(indents, at)
     and not (nodes[at].previous_sibling is some(sibling) and is_moved(indents, sibling))
+}
+
+// Whether the nodes from `first` to `end` are the rest of a run, with their branches.
+spec fn is_run(nodes: [Node], indents: [Indent], first: Int, end: Int) -> Bool {
+  0 <= first < end <= nodes.size
+    and tree.parent_of(nodes, first) >= 0
+    and are_in_run(nodes, indents, first, end)
+    and (tree.parent_of(nodes, end) < tree.parent_of(nodes, first)
+      or (tree.parent_of(nodes, end) == tree.parent_of(nodes, first)
+        and not is_moved(indents, end)))
+}
+
+spec fn are_in_run(nodes: [Node], indents: [Indent], first: Int, end: Int) -> Bool {
+  every at, node in nodes {
+    if first < at < end {
+      node.parent is some(parent)
+        and (parent >= first
+          or (parent == tree.parent_of(nodes, first)
+            and is_moved(indents, at)
+            and not starts_run(nodes, indents, at)))
+    }
+  }
+}
+
+spec fn describes_run(nodes: [Node], indents: [Indent], first: Int, row: Row) -> Bool {
+  row.content is :continuation(link)
+    and is_run(nodes, indents, first, first + link.items)
+    and link.replies == siblings_before(nodes, first, first + link.items)
+}
+
+// How many nodes from `first` to `end` have the same parent as `first`.
+spec fn siblings_before(nodes: [Node], first: Int, end: Int) -> Int {
+  decreases max(end - first, 0)
+
+  if end <= first { return 0 }
+  siblings_before(nodes, first, end - 1)
+    + if tree.parent_of(nodes, end - 1) == tree.parent_of(nodes, first) { 1 } else { 0 }
+}
+
+proof fn no_siblings_between(nodes: [Node], first: Int, start: Int, end: Int) {
+  require first <= start <= end
+  require every at in start..end { tree.parent_of(nodes, at) != tree.parent_of(nodes, first) }
+  claim siblings_before(nodes, first, end) == siblings_before(nodes, first, start)
+  decreases end - start
+
+  if end > start { no_siblings_between(nodes, first, start, end - 1) }
 }
 
 spec fn is_moved(indents: [Indent], at: Int) -> Bool {

@@ -1,0 +1,231 @@
+// Why a view's rows cover its nodes in order, with no gaps, and so why a link's counts are right.
+
+part of deepthreads
+
+// A view has the nodes from its start to its end, apart from those behind its links.
+spec fn Draft.start_of(self, view: Int) -> Int {
+  if view == 0 { 0 } else { @owner_at(view, 0) }
+}
+
+spec fn Draft.end_of(self, view: Int) -> Int {
+  if view > 0 and opener_of(@views, view) is some(place) and row_at(@views, place) is some(row) {
+    @start_of(view) + items_in(row)
+  } else {
+    @nodes.size
+  }
+}
+
+// This is -1 for the top level.
+spec fn Draft.view_of(self, at: Int) -> Int {
+  if 0 <= at < @places.size { @places[at].view } else { -1 }
+}
+
+// Whether the view has the node's own row, or the link that the node starts.
+spec fn Draft.has_row_in(self, view: Int, at: Int) -> Bool {
+  @view_of(at) == view
+    or (starts_run(@nodes, @indents, at) and @view_of(tree.parent_of(@nodes, at)) == view)
+}
+
+proof fn view_is_a_run(draft: Draft, view: Int) {
+  require draft.is_of_tree() and 0 < view < draft.views.size
+
+  spec start = draft.start_of(view)
+  claim starts_run(draft.nodes, draft.indents, start) and draft.view_of(start) == view
+  claim is_run(draft.nodes, draft.indents, start, draft.end_of(view))
+}
+
+proof fn branch_is_no_earlier(draft: Draft, top: Int, at: Int) {
+  require draft.is_of_tree() and 0 <= top <= at < draft.nodes.size and at < draft.nodes[top].end
+  claim draft.view_of(at) >= draft.view_of(top)
+  decreases at
+
+  if at > top {
+    branch_is_no_earlier(draft, top, tree.parent_of(draft.nodes, at))
+  }
+}
+
+proof fn run_is_no_earlier(draft: Draft, first: Int, end: Int, at: Int) {
+  spec nodes = draft.nodes
+
+  require draft.is_of_tree() and is_run(nodes, draft.indents, first, end) and first <= at < end
+
+  claim draft.view_of(at) >= draft.view_of(first)
+  claim if tree.parent_of(nodes, at) < first { draft.view_of(at) == draft.view_of(first) }
+
+  decreases at
+
+  if tree.parent_of(nodes, at) >= first {
+    run_is_no_earlier(draft, first, end, tree.parent_of(nodes, at))
+  } else if at > first and nodes[at].previous_sibling is some(previous) {
+    run_is_no_earlier(draft, first, end, previous)
+  }
+}
+
+proof fn node_is_within_view(draft: Draft, at: Int) {
+  require draft.is_of_tree() and 0 <= at < draft.nodes.size
+
+  spec view = draft.view_of(at)
+  claim draft.start_of(view) <= at < draft.end_of(view)
+
+  decreases at
+
+  if view > 0 {
+    view_is_a_run(draft, view)
+    if not is_moved(draft.indents, at) {
+      node_is_within_view(draft, tree.parent_of(draft.nodes, at))
+    } else {
+      run_shares_view(draft, at, draft.end_of(view))
+      if not starts_run(draft.nodes, draft.indents, at)
+          and draft.nodes[at].previous_sibling is some(previous) {
+        node_is_within_view(draft, previous)
+      }
+    }
+  }
+}
+
+// The node that follows all those that a row stands for.
+spec fn Draft.node_after(self, view: Int, row: Int) -> Int {
+  if 0 <= view < @views.size and 0 <= row < @views[view].rows.size {
+    @owner_at(view, row) + items_in(@views[view].rows[row])
+  } else {
+    -1
+  }
+}
+
+proof fn row_is_within_view(draft: Draft, view: Int, row: Int) {
+  require draft.is_of_tree()
+    and 0 <= view < draft.views.size
+    and 0 <= row < draft.views[view].rows.size
+
+  spec at = draft.owner_at(view, row)
+  claim draft.start_of(view) <= at < draft.node_after(view, row) <= draft.end_of(view)
+  claim draft.has_row_in(view, at)
+
+  if view > 0 { view_is_a_run(draft, view) }
+  if draft.views[view].rows[row].content is :item(_) {
+    node_is_within_view(draft, at)
+  } else {
+    node_is_within_view(draft, tree.parent_of(draft.nodes, at))
+  }
+}
+
+proof fn link_hides_run(draft: Draft, view: Int, row: Int, hidden: Int) {
+  require draft.is_of_tree()
+    and 0 <= view < draft.views.size
+    and 0 <= row < draft.views[view].rows.size
+
+  spec (first, end) = (draft.owner_at(view, row), draft.node_after(view, row))
+
+  require first < hidden < end
+
+  claim not draft.has_row_in(view, hidden)
+
+  spec parent = tree.parent_of(draft.nodes, hidden)
+  run_is_no_earlier(draft, first, end, hidden)
+  if parent >= first { run_is_no_earlier(draft, first, end, parent) }
+}
+
+proof fn next_node_has_row(draft: Draft, view: Int, row: Int) {
+  spec nodes = draft.nodes
+
+  require draft.is_of_tree()
+    and 0 <= view < draft.views.size
+    and 0 <= row < draft.views[view].rows.size
+
+  spec next = draft.node_after(view, row)
+
+  require next < draft.end_of(view)
+
+  claim draft.has_row_in(view, next)
+
+  row_is_within_view(draft, view, row)
+  spec (start, end) = (draft.start_of(view), draft.end_of(view))
+  spec (at, parent) = (draft.owner_at(view, row), tree.parent_of(nodes, next))
+  if view > 0 { view_is_a_run(draft, view) }
+  if parent < start {
+    if view > 0 { run_is_no_earlier(draft, start, end, next) }
+  } else {
+    // The parent can't be in a later view, since it's above a node that's in this one.
+    spec shown = if draft.view_of(at) == view { at } else { tree.parent_of(nodes, at) }
+    prove draft.view_of(shown) == view
+    prove parent <= shown < nodes[parent].end
+    if view > 0 { run_is_no_earlier(draft, start, end, parent) }
+    branch_is_no_earlier(draft, parent, shown)
+    prove draft.view_of(parent) == view
+    if nodes[next].previous_sibling is some(previous) and is_moved(draft.indents, next) {
+      prove previous <= shown
+      branch_is_no_earlier(draft, previous, shown)
+    }
+  }
+}
+
+// Each row starts at the node where the one above it left off.
+proof fn rows_leave_no_gap(draft: Draft, view: Int, row: Int) {
+  require draft.is_of_tree()
+    and 0 <= view < draft.views.size
+    and 0 <= row < draft.views[view].rows.size
+
+  spec next = draft.node_after(view, row)
+  claim next
+    == if row + 1 < draft.views[view].rows.size {
+      draft.owner_at(view, row + 1)
+    } else {
+      draft.end_of(view)
+    }
+
+  row_is_within_view(draft, view, row)
+  if next < draft.end_of(view) {
+    next_node_has_row(draft, view, row)
+    prove any later in row + 1..draft.views[view].rows.size { draft.owner_at(view, later) == next }
+  }
+
+  if row + 1 < draft.views[view].rows.size {
+    row_is_within_view(draft, view, row + 1)
+    if draft.owner_at(view, row + 1) < next {
+      link_hides_run(draft, view, row, draft.owner_at(view, row + 1))
+    }
+  }
+}
+
+proof fn rows_add_up(draft: Draft, view: Int, count: Int) {
+  require draft.is_of_tree() and 0 < view < draft.views.size
+
+  spec (rows, start) = (draft.views[view].rows, draft.start_of(view))
+
+  require 0 <= count <= rows.size
+
+  spec next = if count < rows.size { draft.owner_at(view, count) } else { draft.end_of(view) }
+  claim start + rows[..count].sum(row => items_in(row)) == next
+  claim rows[..count].count(row => row.rails.incoming is none)
+    == siblings_before(draft.nodes, start, next)
+
+  decreases count
+
+  view_is_a_run(draft, view)
+  if count > 0 {
+    rows_add_up(draft, view, count - 1)
+    rows_leave_no_gap(draft, view, count - 1)
+    row_is_within_view(draft, view, count - 1)
+    spec at = draft.owner_at(view, count - 1)
+    run_is_no_earlier(draft, start, draft.end_of(view), at)
+    if rows[count - 1].content is :item(_) {
+      if is_moved(draft.indents, at) { run_shares_view(draft, at, at) }
+    } else {
+      no_siblings_between(draft.nodes, start, at, next)
+    }
+  }
+}
+
+proof fn links_count_their_views(draft: Draft) {
+  require draft.is_of_tree()
+  claim links_have_right_counts(draft.views)
+
+  prove every view in 1..draft.views.size {
+    opener_of(draft.views, view) is some(place)
+      and row_at(draft.views, place) is some(row)
+      and row.content is :continuation(link)
+      and counts_view(link, draft.views[view])
+  } by {
+    rows_add_up(draft, view, draft.views[view].rows.size)
+  }
+}
