@@ -106,6 +106,8 @@ These hold for every call of `lay_out`, and rules.stet states them exactly.
 - Every row ends at the screen's edge, whether it's an item's or a link's. An item has its minimum width, and at least 1, or the whole screen if that's less.
 - Each continuation view has some rows and just one link, in an earlier view. A link has its parent's inset and width. It counts the replies that head its view, and all the items there and in further views.
 - Going up a reply's incoming rail, the first item that you meet is its parent. For a reply that has moved, that's true of the row that links to its view. A top-level item is in the main view, with no incoming rail. So every parent can be recovered, and no reply hangs from the same item as its parent does.
+- That rail is drawn all the way: it leaves the parent's marker, and runs through every row between.
+- The rails that leave each row are exactly those that enter the next, and none enters a view's top or leaves its bottom. They never cross a row's box or each other.
 - Siblings keep their order, and so do top-level items, if you read each continuation view where its link is. With the parents, that gives back the whole tree.
 - In its parent's view, an only reply keeps the parent's inset, and a reply with siblings is indented by between the narrow and the wide step.
 - A reply moves to another view exactly when it wouldn't fit in its parent's, even if every step on the way to it were narrow.
@@ -117,7 +119,6 @@ These hold for every call of `lay_out`, and rules.stet states them exactly.
 
 ## What's only tested
 These are checked on every tree of up to five items, at several widths, and on random trees of up to 120.
-- The passing and outgoing rails join up from row to row, and never cross a row's box.
 - Each step is the widest that leaves room below it.
 
 `items_of` is compared with a plain search on ids that are text, and the demo is tested by examples. test/large.stet lays out a million items in each of five shapes, including a chain a million deep. Each took between 0.1 and 0.4 seconds, and the run peaked at 450 MB. Time and memory grow with the number of rows and the rails beside them.

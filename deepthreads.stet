@@ -4,7 +4,13 @@
 
 pub module
 
-part rules, proofs/deepthreads, proofs/parents, proofs/room, proofs/siblings, proofs/views
+part rules
+part proofs/deepthreads
+part proofs/parents
+part proofs/room
+part proofs/siblings
+part proofs/views
+part proofs/rails
 
 import ./indent { Indent }
 import ./tree { Node, Tree }
@@ -110,6 +116,8 @@ pub fn lay_out(items: [Item], width: Size, steps: Steps = Steps {}, near_rows: S
   claim if succeeds { links_each_view_once(result.views) }
   claim if succeeds { links_have_right_counts(result.views) }
   claim if succeeds { rails_lead_to_parents(items, result) }
+  claim if succeeds { rails_are_drawn(items, result) }
+  claim if succeeds { rails_join_up(result.views) }
   claim if succeeds { keeps_order_of_siblings(items, result) }
   claim if succeeds { indents_only_at_forks(items, result, steps) }
   claim if succeeds {
@@ -129,6 +137,8 @@ pub fn lay_out(items: [Item], width: Size, steps: Steps = Steps {}, near_rows: S
     rails_find_parents(items, thread, draft, layout)
     siblings_stay_in_order(items, thread, draft, layout)
     links_count_their_views(draft)
+    views_are_joined_up(draft)
+    joined_rails_are_drawn(items, layout)
     moves_are_needed(items, thread, draft, layout, width, steps.narrow)
   }
 
@@ -143,6 +153,7 @@ fn place_nodes(nodes: [Node], indents: [Indent], screen: Size, near_rows: Size) 
   proved require can_place(nodes, indents, screen)
   claim draft_of(nodes, indents, result).is_complete()
   claim draft_of(nodes, indents, result).nodes_link_back(near_rows)
+  claim draft_of(nodes, indents, result).rows_have_rails()
   claim rows_end_at_edge(result.views, screen)
 
   var views: List<View> = [View { rows: [], opened_from: none }]
@@ -154,7 +165,7 @@ fn place_nodes(nodes: [Node], indents: [Indent], screen: Size, near_rows: Size) 
     invariant places.size == at and rows_end_at_edge(views, screen)
     invariant draft.nodes_have_rows(), draft.nodes_are_joined(), draft.nodes_link_back(near_rows)
     invariant draft.owners_are_in_order(), draft.rows_have_owners(), draft.nodes_own_rows()
-    invariant draft.views_start_with_runs(), draft.links_describe_runs()
+    invariant draft.views_start_with_runs(), draft.links_describe_runs(), draft.rows_have_rails()
 
     var view: Size = 0
     if node.parent is some(parent) {

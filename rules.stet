@@ -139,6 +139,83 @@ pub spec fn rails_lead_to_parents(items: [Item], layout: Layout) -> Bool {
   }
 }
 
+// A rail is drawn all the way from a parent's marker to each of its replies, or to their links.
+pub spec fn rails_are_drawn(items: [Item], layout: Layout) -> Bool {
+  every at, item in items {
+    if item.parent is some(parent) {
+      layout.places.get(parent) is some(top)
+        and layout.places.get(at) is some(place)
+        and stand_in_for(layout.views, place) is some(foot)
+        and is_drawn_between(layout.views, top, foot)
+    }
+  }
+}
+
+spec fn is_drawn_between(views: [View], top: Place, foot: Place) -> Bool {
+  is_above(top, foot)
+    and row_at(views, top) is some(top_row)
+    and top_row.rails.has_outgoing
+    and every at, row in views[top.view].rows {
+      if top.row < at < foot.row { carries(row, top_row.inset) }
+    }
+}
+
+// Whether a rail runs a row's full height: beside it, or through the marker of a link.
+spec fn carries(row: Row, rail: Size) -> Bool {
+  row.rails.passing.has(rail)
+    or (row.content is :continuation(_)
+      and row.inset == rail
+      and row.rails.incoming == rail
+      and row.rails.has_outgoing)
+}
+
+// No rail appears from nowhere, stops short, or crosses a row's box or another rail.
+pub spec fn rails_join_up(views: [View]) -> Bool {
+  every view in views { are_joined_up(view.rows) }
+}
+
+spec fn are_joined_up(rows: [Row]) -> Bool {
+  (rows.size == 0 or rails_above(rows[0]).size == 0) and every at, row in rows {
+    has_clear_rails(row)
+      and if at + 1 < rows.size {
+        rails_below(row) == rails_above(rows[at + 1])
+      } else {
+        rails_below(row).size == 0
+      }
+  }
+}
+
+// The rails that enter the top of a row, from the left.
+spec fn rails_above(row: Row) -> [Size] {
+  passing = row.rails.passing
+  if row.rails.incoming is some(rail) and not passing.has(rail) {
+    passing + [rail]
+  } else {
+    passing
+  }
+}
+
+// The rails that leave the bottom of a row, from the left.
+spec fn rails_below(row: Row) -> [Size] {
+  if row.rails.has_outgoing { row.rails.passing + [row.inset] } else { row.rails.passing }
+}
+
+spec fn has_clear_rails(row: Row) -> Bool {
+  are_left_of(row.rails.passing, row.inset)
+    and if row.rails.incoming is some(incoming) {
+      incoming <= row.inset and every rail in row.rails.passing { rail <= incoming }
+    }
+}
+
+// Whether the rails are listed from the left, each once, and are all left of `inset`.
+spec fn are_left_of(rails: [Size], inset: Int) -> Bool {
+  every a, rail in rails {
+    rail < inset and every b, other in rails {
+      if a < b { rail < other }
+    }
+  }
+}
+
 // Siblings are met in the order that they're listed in, and so are top-level items.
 pub spec fn keeps_order_of_siblings(items: [Item], layout: Layout) -> Bool {
   every a, one in items {

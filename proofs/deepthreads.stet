@@ -139,6 +139,35 @@ spec fn Draft.links_describe_runs(self) -> Bool {
   }
 }
 
+spec fn Draft.rows_have_rails(self) -> Bool {
+  every view_index, view in @views {
+    every row_index, row in view.rows {
+      at = @owner_at(view_index, row_index)
+      parent = tree.parent_of(@nodes, at)
+      0 <= at < @nodes.size and match row.content {
+        :item(_) => row.rails.passing == rails_passing(@nodes, @indents, at)
+          and row.rails.has_outgoing == (@nodes[at].end > at + 1)
+        :continuation(link) => row.rails.passing == rails_passing(@nodes, @indents, parent)
+          and row.rails.has_outgoing == (tree.parent_of(@nodes, at + link.items) == parent)
+      }
+    }
+  }
+}
+
+// The rails that pass a node's parent pass it too, and so does the parent's if a sibling follows.
+spec fn rails_passing(nodes: [Node], indents: [Indent], at: Int) -> [Size] {
+  decreases max(at, 0)
+
+  parent = tree.parent_of(nodes, at)
+  if not 0 <= parent < at or at >= indents.size or indents[at].is_moved { return [] }
+  inherited = rails_passing(nodes, indents, parent)
+  if tree.parent_of(nodes, nodes[at].end) == parent {
+    inherited + [indents[parent].inset]
+  } else {
+    inherited
+  }
+}
+
 spec fn Draft.owner_at(self, view: Int, row: Int) -> Int {
   if 0 <= view < @owners.size and 0 <= row < @owners[view].size { @owners[view][row] } else { -1 }
 }
