@@ -110,6 +110,7 @@ These hold for every call of `lay_out`, and rules.stet states them exactly.
 - The rails that leave each row are exactly those that enter the next, and none enters a view's top or leaves its bottom. They never cross a row's box or each other.
 - Siblings keep their order, and so do top-level items, if you read each continuation view where its link is. With the parents, that gives back the whole tree.
 - In its parent's view, an only reply keeps the parent's inset, and a reply with siblings is indented by between the narrow and the wide step.
+- A fork takes the wide step, or else the widest at which all that's below it in that view still fits.
 - A reply moves to another view exactly when it wouldn't fit in its parent's, even if every step on the way to it were narrow.
 - An item has a back link exactly when its parent is distant, and it points to the parent's row.
 
@@ -118,7 +119,4 @@ These hold for every call of `lay_out`, and rules.stet states them exactly.
 - It refuses comments exactly when an id is repeated or a parent's id is unknown, and names a comment that's at fault. It leaves circles for `lay_out` to refuse.
 
 ## What's only tested
-These are checked on every tree of up to five items, at several widths, and on random trees of up to 120.
-- Each step is the widest that leaves room below it.
-
 `items_of` is compared with a plain search on ids that are text, and the demo is tested by examples. test/large.stet lays out a million items in each of five shapes, including a chain a million deep. Each took between 0.1 and 0.4 seconds, and the run peaked at 450 MB. Time and memory grow with the number of rows and the rails beside them.

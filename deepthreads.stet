@@ -124,6 +124,7 @@ pub fn lay_out(items: [Item], width: Size, steps: Steps = Steps {}, near_rows: S
     moves_only_what_cannot_fit(items, result, width, steps.narrow)
   }
 
+  claim if succeeds { takes_widest_steps(items, result, width, steps) }
   claim if succeeds { links_to_distant_parents(items, result, near_rows) }
 
   thread = Tree.new(items)
@@ -139,6 +140,7 @@ pub fn lay_out(items: [Item], width: Size, steps: Steps = Steps {}, near_rows: S
     links_count_their_views(draft)
     views_are_joined_up(draft)
     joined_rails_are_drawn(items, layout)
+    steps_are_widest(items, thread, draft, layout, width, steps)
     moves_are_needed(items, thread, draft, layout, width, steps.narrow)
   }
 

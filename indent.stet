@@ -1,5 +1,7 @@
 // Decides how far each node is indented, and which branches move to a view of their own.
 
+part proofs/indent
+
 import ./tree { Node }
 
 // How far the replies at a fork are indented. They get the `wide` step where there's room, and
@@ -44,9 +46,12 @@ fn slack_of_replies(nodes: [Node], tightest: [Indent], screen: Size) -> List<Siz
   proved require parents_come_first(nodes) and tightest.size == nodes.size
   proved require every at, node in nodes { has_room(node, tightest[at].inset, screen) }
   claim result.size == nodes.size and is_slack(nodes, tightest, screen, result, 0)
+  claim is_all_the_slack(nodes, tightest, screen, result)
 
   var slack = List<Size>.filled(nodes.size, screen)
   for at, node in reverse nodes {
+    invariant is_all_the_slack(nodes, tightest, screen, slack)
+
     if node.parent is some(parent) and not tightest[at].is_moved {
       own_slack = screen - tightest[at].inset - least_room(node, screen)
       slack[parent] = min(slack[parent], min(slack[at], own_slack))
@@ -62,12 +67,14 @@ pub fn indent(nodes: [Node], screen: Size, steps: Steps) -> List<Indent> {
   proved require parents_come_first(nodes)
   claim result.size == nodes.size and follow_the_rules(nodes, result, screen, steps)
   claim move_only_for_room(nodes, result, screen, steps.narrow)
+  claim are_widest(nodes, result, screen, steps)
 
   tightest = tightest_indents(nodes, screen, steps.narrow)
   slack = slack_of_replies(nodes, tightest, screen)
   var indents = List<Indent>()
   for at, node in nodes {
     invariant every done, each in indents { 0 <= each.inset - tightest[done].inset <= slack[done] }
+    invariant spend_all_slack(nodes, tightest, slack, indents, steps.wide)
 
     var widened = tightest[at]
     if node.parent is some(parent) and not widened.is_moved {
@@ -79,6 +86,7 @@ pub fn indent(nodes: [Node], screen: Size, steps: Steps) -> List<Indent> {
     indents.push(widened)
   }
 
+  proof spent_slack_is_widest(nodes, tightest, slack, indents, screen, steps)
   indents
 }
 
@@ -126,6 +134,51 @@ pub spec fn least_inset(nodes: [Node], at: Int, screen: Int, narrow: Int) -> Int
   } else {
     0
   }
+}
+
+// A fork's step is the wide one, or else its replies wouldn't fit any further right.
+pub spec fn are_widest(nodes: [Node], indents: [Indent], screen: Int, steps: Steps) -> Bool {
+  indents.size == nodes.size and every at, each in indents {
+    if nodes[at].parent is some(parent)
+        and parent < at
+        and nodes[parent].is_fork
+        and not each.is_moved {
+      each.inset == indents[parent].inset + steps.wide
+        or not replies_have_room(nodes, indents, screen, steps.narrow, parent, each.inset + 1)
+    }
+  }
+}
+
+// Whether the replies that haven't moved could start at `inset`, with narrow steps below them.
+pub spec fn replies_have_room(
+  nodes: [Node],
+  indents: [Indent],
+  screen: Int,
+  narrow: Int,
+  parent: Int,
+  inset: Int,
+) -> Bool {
+  decreases max(nodes.size - parent, 0)
+
+  every at, node in nodes {
+    if stays_with(nodes, indents, at, parent) {
+      has_room(node, inset, screen)
+        and replies_have_room(
+          nodes,
+          indents,
+          screen,
+          narrow,
+          at,
+          inset + if node.is_fork { narrow } else { 0 },
+        )
+    }
+  }
+}
+
+pub spec fn stays_with(nodes: [Node], indents: [Indent], at: Int, parent: Int) -> Bool {
+  0 <= parent < at < indents.size
+    and tree.parent_of(nodes, at) == parent
+    and not indents[at].is_moved
 }
 
 spec fn has_room(node: Node, inset: Int, screen: Int) -> Bool {

@@ -285,6 +285,65 @@ pub spec fn moves_only_what_cannot_fit(
   }
 }
 
+// A fork's replies get the wide step, unless something in the view wouldn't fit if they were any
+// further right.
+pub spec fn takes_widest_steps(items: [Item], layout: Layout, screen: Int, steps: Steps) -> Bool {
+  every at, item in items {
+    if item.parent is some(parent)
+        and tree.has_two_replies(items, parent)
+        and is_with_parent(items, layout, at) {
+      row_of(layout, at) is some(row)
+        and row_of(layout, parent) is some(above)
+        and (row.inset == above.inset + steps.wide
+          or not replies_fit_at(items, layout, parent, row.inset + 1, screen, steps.narrow))
+    }
+  }
+}
+
+// Whether the replies that are in this view could start at `inset`, with narrow steps below them.
+spec fn replies_fit_at(
+  items: [Item],
+  layout: Layout,
+  parent: Int,
+  inset: Int,
+  screen: Int,
+  narrow: Int,
+) -> Bool {
+  decreases rows_left(layout, parent)
+
+  every at, item in items {
+    if item.parent == parent and is_with_parent(items, layout, at) {
+      fits_at(item, inset, screen)
+        and replies_fit_at(
+          items,
+          layout,
+          at,
+          inset + narrowest_step(items, at, narrow),
+          screen,
+          narrow,
+        )
+    }
+  }
+}
+
+spec fn is_with_parent(items: [Item], layout: Layout, item: Int) -> Bool {
+  0 <= item < items.size
+    and items[item].parent is some(parent)
+    and layout.places.get(parent) is some(above)
+    and item < layout.places.size
+    and row_of(layout, item) is not none
+    and is_above(above, layout.places[item])
+}
+
+// How many rows its view has from an item's down.
+spec fn rows_left(layout: Layout, item: Int) -> Int {
+  if 0 <= item < layout.places.size and row_of(layout, item) is not none {
+    layout.views[layout.places[item].view].rows.size - layout.places[item].row
+  } else {
+    0
+  }
+}
+
 // Where an item would start in its view, if each fork above it there took the narrow step.
 spec fn narrowest_inset(items: [Item], places: [Place], item: Int, narrow: Int) -> Int {
   decreases if 0 <= item < places.size { places[item].row } else { 0 }

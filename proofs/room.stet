@@ -41,3 +41,90 @@ proof fn moves_are_needed(
     narrowest_is_least(items, thread, draft, layout, screen, narrow, at)
   }
 }
+
+proof fn fit_is_room(
+  items: [Item],
+  thread: Tree,
+  draft: Draft,
+  layout: Layout,
+  screen: Int,
+  narrow: Int,
+  parent: Int,
+  inset: Int,
+) {
+  spec (nodes, indents) = (draft.nodes, draft.indents)
+
+  require draft.is_layout_of(items, thread, layout) and 0 <= parent < nodes.size
+  require replies_fit_at(items, layout, nodes[parent].item, inset, screen, narrow)
+
+  claim indent.replies_have_room(nodes, indents, screen, narrow, parent, inset)
+
+  decreases nodes.size - parent
+
+  prove every at, node in nodes {
+    if indent.stays_with(nodes, indents, at, parent) {
+      fits_at(items[node.item], inset, screen)
+        and indent.replies_have_room(
+          nodes,
+          indents,
+          screen,
+          narrow,
+          at,
+          inset + if node.is_fork { narrow } else { 0 },
+        )
+    }
+  } by {
+    prove is_with_parent(items, layout, node.item)
+    fit_is_room(
+      items,
+      thread,
+      draft,
+      layout,
+      screen,
+      narrow,
+      at,
+      inset + if node.is_fork { narrow } else { 0 },
+    )
+  }
+}
+
+proof fn steps_are_widest(
+  items: [Item],
+  thread: Tree,
+  draft: Draft,
+  layout: Layout,
+  screen: Int,
+  steps: Steps,
+) {
+  spec (nodes, indents) = (draft.nodes, draft.indents)
+
+  require draft.is_layout_of(items, thread, layout)
+    and indent.are_widest(nodes, indents, screen, steps)
+
+  claim takes_widest_steps(items, layout, screen, steps)
+
+  prove every at, node in nodes {
+    if node.parent is some(parent)
+        and replies_fit_at(
+          items,
+          layout,
+          nodes[parent].item,
+          indents[at].inset + 1,
+          screen,
+          steps.narrow,
+        ) {
+      indent.replies_have_room(nodes, indents, screen, steps.narrow, parent, indents[at].inset + 1)
+    }
+  } by {
+    fit_is_room(
+      items,
+      thread,
+      draft,
+      layout,
+      screen,
+      steps.narrow,
+      tree.parent_of(nodes, at),
+      indents[at].inset + 1,
+    )
+  }
+}
