@@ -118,6 +118,7 @@ pub fn lay_out(items: [Item], width: Size, steps: Steps = Steps {}, near_rows: S
   claim if succeeds { rails_lead_to_parents(items, result) }
   claim if succeeds { rails_are_drawn(items, result) }
   claim if succeeds { rails_join_up(result.views) }
+  claim if succeeds { no_reply_looks_like_parents_sibling(items, result) }
   claim if succeeds { keeps_order_of_siblings(items, result) }
   claim if succeeds { indents_only_at_forks(items, result, steps) }
   claim if succeeds {

@@ -216,6 +216,25 @@ spec fn are_left_of(rails: [Size], inset: Int) -> Bool {
   }
 }
 
+// Rows look like siblings if they're in one view, and either neither has a rail leading to it or
+// both branch off at the same inset. A reply and its parent never do.
+pub spec fn no_reply_looks_like_parents_sibling(items: [Item], layout: Layout) -> Bool {
+  every at, item in items {
+    if item.parent is some(parent) {
+      layout.places.get(parent) is some(top)
+        and layout.places.get(at) is some(place)
+        and row_at(layout.views, top) is some(above)
+        and row_at(layout.views, place) is some(row)
+        and not (top.view == place.view and look_like_siblings(above, row))
+    }
+  }
+}
+
+spec fn look_like_siblings(upper: Row, lower: Row) -> Bool {
+  upper.rails.incoming == lower.rails.incoming
+    and if upper.rails.incoming is some(rail) { rail < upper.inset }
+}
+
 // Siblings are met in the order that they're listed in, and so are top-level items.
 pub spec fn keeps_order_of_siblings(items: [Item], layout: Layout) -> Bool {
   every a, one in items {
