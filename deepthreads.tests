@@ -84,6 +84,11 @@ test "a reply links back to a parent that's more than near_rows above it" {
     == [none, none, none, Place { view: 0, row: 0 }, none, none]
 }
 
+test "unless the caller says otherwise, a parent is near for 8 rows" {
+  thread = items(List.filled_by(10, at => (if at > 0 { some(Size(0)) } else { none }, Size(5))))
+  expect back_links(lay_out(thread, 40).views[0])[8..] == [none, Place { view: 0, row: 0 }]
+}
+
 test "each reply at the head of a continuation links back, however near its parent was" {
   layout = lay_out(items([(none, 5), (0, 5), (1, 20), (1, 20), (2, 5)]), 20)
   parent = Place { view: 0, row: 1 }

@@ -54,7 +54,7 @@ fn check_item(case: Case, layout: Layout, item: Size) {
   expect (parent_place.view, parent_place.row) < (place.view, place.row)
   stays = is_with_parent(case, layout, item)
   expect stays == has_room_at(case, item, least_inset(case, layout, item))
-  is_near = stays and place.row - parent_place.row <= 8
+  is_near = stays and place.row - parent_place.row <= case.near_rows
   expect row.back_link == if is_near { none } else { some(parent_place) }
 
   step = row.inset - row_of(layout, parent).inset
@@ -71,7 +71,7 @@ fn check_item(case: Case, layout: Layout, item: Size) {
 }
 
 fn check_indentation(case: Case) {
-  layout = deepthreads.lay_out(case.items, case.screen, case.steps) catch e { panic("{e}") }
+  layout = case.lay_out()
   for item in 0..case.items.size { check_item(case, layout, item) }
   expect layout.views.all(view => view.rows.all(row => row.inset + row.width == case.screen))
 }

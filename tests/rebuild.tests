@@ -71,7 +71,7 @@ fn add_branches(case: Case, parent: Size?, edit readings: List<Reading>) {
 }
 
 fn check_rebuilds(case: Case) {
-  layout = deepthreads.lay_out(case.items, case.screen, case.steps) catch e { panic("{e}") }
+  layout = case.lay_out()
   var seen = List<Reading>(), original = List<Reading>()
   read_view(layout, 0, none, edit seen)
   add_branches(case, none, edit original)

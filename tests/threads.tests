@@ -1,8 +1,12 @@
 // Discussions to try the package on.
-import deepthreads { Item, Steps }
+import deepthreads { Item, Layout, Steps }
 import random
 
-pub data Case { items: List<Item>, screen: Size, steps: Steps }
+pub data Case { items: List<Item>, screen: Size, steps: Steps, near_rows: Size = 2 }
+
+pub fn Case.lay_out(self) -> Layout {
+  deepthreads.lay_out(@items, @screen, @steps, @near_rows) catch e { panic("{e}") }
+}
 
 // Tries every forest of up to five items whose parents come first, with every mix of narrow and
 // wide items, on screens that range from no room at all to room for most of the steps.
@@ -49,5 +53,10 @@ pub fn random_case(seed: Int) -> Case {
   }
 
   narrow = 1 + rng.below(3)
-  Case { items, screen, steps: Steps { wide: narrow + rng.below(4), narrow } }
+  Case {
+    items,
+    screen,
+    steps: Steps { wide: narrow + rng.below(4), narrow },
+    near_rows: rng.below(12),
+  }
 }
