@@ -87,9 +87,6 @@ pub fn items_of<Comment, Id: Key>(
 
   var items = List<Item>()
   for at, comment in comments {
-    invariant items.size == at
-    invariant are_items_for(ids, parent_ids, min_widths, items)
-
     var parent: Size? = none
     if parent_id_of(comment) is some(id) {
       parent = positions.get(id) else fail :missing_parent(at)

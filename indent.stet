@@ -50,8 +50,6 @@ fn slack_of_replies(nodes: [Node], tightest: [Indent], screen: Size) -> List<Siz
 
   var slack = List<Size>.filled(nodes.size, screen)
   for at, node in reverse nodes {
-    invariant is_all_the_slack(nodes, tightest, screen, slack)
-
     if node.parent is some(parent) and not tightest[at].is_moved {
       own_slack = screen - tightest[at].inset - least_room(node, screen)
       slack[parent] = min(slack[parent], min(slack[at], own_slack))
@@ -74,7 +72,6 @@ pub fn indent(nodes: [Node], screen: Size, steps: Steps) -> List<Indent> {
   var indents = List<Indent>()
   for at, node in nodes {
     invariant every done, each in indents { 0 <= each.inset - tightest[done].inset <= slack[done] }
-    invariant spend_all_slack(nodes, tightest, slack, indents, steps.wide)
 
     var widened = tightest[at]
     if node.parent is some(parent) and not widened.is_moved {

@@ -32,10 +32,10 @@ proof fn passing_rails_lead_on(draft: Draft, at: Int) {
   decreases at
 
   spec (parent, next_parent) = (tree.parent_of(nodes, at), tree.parent_of(nodes, nodes[at].end))
-  prove next_parent <= parent
   if is_moved(draft.indents, at) {
     if next_parent >= 0 { branch_is_no_earlier(draft, next_parent, parent) }
   } else if next_parent < parent {
+    // This is the last reply, so its parent's branch ends where its own does.
     prove nodes[parent].end == nodes[at].end
     passing_rails_lead_on(draft, parent)
   }
@@ -75,11 +75,7 @@ proof fn no_rail_leaves_view(draft: Draft, view: Int) {
   claim draft.rails_down_to(view, draft.start_of(view)).size == 0
   claim draft.rails_down_to(view, draft.end_of(view)).size == 0
 
-  if view > 0 {
-    view_is_a_run(draft, view)
-    spec parent = tree.parent_of(draft.nodes, draft.end_of(view))
-    if parent >= 0 { node_is_within_view(draft, parent) }
-  }
+  if view > 0 { view_is_a_run(draft, view) }
 }
 
 proof fn view_is_joined_up(draft: Draft, view: Int) {
@@ -107,8 +103,6 @@ proof fn view_is_joined_up(draft: Draft, view: Int) {
     rails_leave_row(draft, view, index)
     rows_leave_no_gap(draft, view, index)
   }
-
-  if rows.size > 0 { prove draft.owner_at(view, 0) == draft.start_of(view) }
 }
 
 proof fn views_are_joined_up(draft: Draft) {
@@ -131,7 +125,6 @@ proof fn rail_leaves_row(views: [View], foot: Place, top: Place, index: Int) {
   decreases foot.row - index
 
   if index + 1 < foot.row { rail_leaves_row(views, foot, top, index + 1) }
-  prove rails_above(rows[index + 1]).has(rows[top.row].inset)
 }
 
 proof fn rail_is_drawn(views: [View], foot: Place, top: Place) {

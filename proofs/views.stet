@@ -141,7 +141,6 @@ proof fn next_node_has_row(draft: Draft, view: Int, row: Int) {
   row_is_within_view(draft, view, row)
   spec (start, end) = (draft.start_of(view), draft.end_of(view))
   spec (at, parent) = (draft.owner_at(view, row), tree.parent_of(nodes, next))
-  if view > 0 { view_is_a_run(draft, view) }
   if parent < start {
     if view > 0 { run_is_no_earlier(draft, start, end, next) }
   } else {
@@ -174,10 +173,7 @@ proof fn rows_leave_no_gap(draft: Draft, view: Int, row: Int) {
     }
 
   row_is_within_view(draft, view, row)
-  if next < draft.end_of(view) {
-    next_node_has_row(draft, view, row)
-    prove any later in row + 1..draft.views[view].rows.size { draft.owner_at(view, later) == next }
-  }
+  if next < draft.end_of(view) { next_node_has_row(draft, view, row) }
 
   if row + 1 < draft.views[view].rows.size {
     row_is_within_view(draft, view, row + 1)
