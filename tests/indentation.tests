@@ -82,6 +82,8 @@ test "a random tree is indented by the rules" (seed: Int) {
   check_indentation(threads.random_case(seed))
 }
 
+test "a deep tree is indented by the rules in pixels" { check_indentation(threads.deep_case()) }
+
 test "the largest screen, steps and widths don't overflow" {
   huge = 1 << 56
   items = [none, some(0), some(0), some(1), some(1)].map(parent => deepthreads.Item {

@@ -84,3 +84,5 @@ test "every small tree can be rebuilt from its layout" { threads.each_small_case
 test "a random tree can be rebuilt from its layout" (seed: Int) {
   check_rebuilds(threads.random_case(seed))
 }
+
+test "a deep tree can be rebuilt from its layout in pixels" { check_rebuilds(threads.deep_case()) }

@@ -60,3 +60,17 @@ pub fn random_case(seed: Int) -> Case {
     near_rows: rng.below(12),
   }
 }
+
+// 100 forks, each of which is the first reply to the one before, on a screen that's measured in
+// pixels. It has far more rails side by side, and far wider steps, than the cases above.
+pub fn deep_case() -> Case {
+  var items: List<Item> = [Item { parent: none, min_width: 220 }]
+  var fork: Size = 0
+  for _ in 0..100 {
+    reply = Item { parent: fork, min_width: 220 }
+    fork = items.size
+    items.extend([reply, reply])
+  }
+
+  Case { items, screen: 500, steps: Steps { wide: 24, narrow: 3 } }
+}
