@@ -7,11 +7,13 @@
 ## Rules that must always hold
 1. Every comment is shown exactly once.
 2. A reply comes after the comment that it answers.
-3. A comment is never squeezed below its minimum width, unless it has the whole screen, and never runs off the screen.
-4. I can always tell who answered whom: the insets, rails and continuation links give back exactly the original tree, with siblings in their order.
+3. A comment is never squeezed below its minimum width, unless it has the whole screen. No comment or link runs off the screen.
+4. I can always tell who answered whom: the insets, rails and continuation links give back exactly the original tree, with siblings in their order. A rail is drawn all the way from a comment to each of its replies, or to their link.
 5. A reply never looks like its parent's sibling.
 6. Only a real fork costs indentation. An only reply runs straight down.
 7. I'm only sent to another view for a reply that wouldn't fit here even with the narrowest steps.
+8. Each continuation view has just one link, which says truly how much is behind it.
+9. Naming parents by id changes nothing: each comment keeps its parent and its minimum width.
 
 ## Other rules that a user would notice
 - Siblings that stay in a view share an inset, so one deep or wide branch narrows the step for its siblings too. Their own replies can still get wide steps.

@@ -105,8 +105,9 @@ These hold for every call of `lay_out`, and rules.stet states them exactly.
 - A reply is lower in its parent's view, or else in a later view.
 - Every row ends at the screen's edge, whether it's an item's or a link's. An item has its minimum width, and at least 1, or the whole screen if that's less.
 - Each continuation view has some rows and just one link, in an earlier view. A link has its parent's inset and width. It counts the replies that head its view, and all the items there and in further views.
-- Going up a reply's incoming rail, the first item that you meet is its parent. For a reply that has moved, that's true of the row that links to its view. A top-level item is in the main view, with no incoming rail. So every parent can be recovered, and no reply hangs from the same item as its parent does.
+- Going up a reply's incoming rail, the first item that you meet is its parent. For a reply that has moved, that's true of the row that links to its view. A top-level item is in the main view, with no incoming rail. So every parent can be recovered.
 - That rail is drawn all the way: it leaves the parent's marker, and runs through every row between.
+- A reply never looks like its parent's sibling. If the two are in one view, the reply has an incoming rail, and they don't both branch off at the same inset.
 - The rails that leave each row are exactly those that enter the next, and none enters a view's top or leaves its bottom. They never cross a row's box or each other.
 - Siblings keep their order, and so do top-level items, if you read each continuation view where its link is. With the parents, that gives back the whole tree.
 - In its parent's view, an only reply keeps the parent's inset, and a reply with siblings is indented by between the narrow and the wide step.
@@ -114,9 +115,18 @@ These hold for every call of `lay_out`, and rules.stet states them exactly.
 - A reply moves to another view exactly when it wouldn't fit in its parent's, even if every step on the way to it were narrow.
 - An item has a back link exactly when its parent is distant, and it points to the parent's row.
 
-`items_of` is proved for comments and ids that are Ints, with any functions to read them. Its code is the same for your own types.
+`items_of` is proved for comments and ids that are Ints, with any functions to read them that just return an answer, and always the same one. It's the same code for your own types, but the proof isn't made for them.
 - Each comment gets an item at its own position, with its minimum width, and with the position of the comment that it answers.
 - It refuses comments exactly when an id is repeated or a parent's id is unknown, and names a comment that's at fault. It leaves circles for `lay_out` to refuse.
 
+The proofs stop at the `Layout`. Drawing it, rails included, is up to you.
+
 ## What's only tested
-`items_of` is compared with a plain search on ids that are text, and the demo is tested by examples. test/large.stet lays out a million items in each of five shapes, including a chain a million deep. Each took between 0.1 and 0.4 seconds, and the run peaked at 450 MB. Time and memory grow with the number of rows and the rails beside them.
+- Consecutive replies that move share a view, and views are numbered in reading order. That's checked on every tree of up to five items, at several widths, and on random trees of up to 120. The proved rules of layout are tested on those too, by code that's independent of the claims.
+- `items_of` is compared with a plain search, on ids that are text.
+- The demo's drawing and the default steps and `near_rows` are tested by examples.
+
+No limit on time or memory is proved. test/large.stet lays out a million items in each of five shapes, including a chain a million deep. Each took between 0.1 and 0.4 seconds, and the run peaked at 450 MB. Time and memory grow with the number of rows and the rails beside them.
+
+## What's checked at run time
+`Steps` panics as you make it, unless 1 <= `narrow` <= `wide`.

@@ -41,6 +41,8 @@ proof fn passing_rails_lead_on(draft: Draft, at: Int) {
   }
 }
 
+// This and the next lemma describe both edges of a row in the same terms, so that they can be
+// matched.
 proof fn rails_enter_row(draft: Draft, view: Int, index: Int) {
   require draft.is_of_tree() and draft.forks_are_indented() and draft.rows_have_rails()
   require 0 <= view < draft.views.size and 0 <= index < draft.views[view].rows.size

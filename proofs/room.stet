@@ -42,6 +42,7 @@ proof fn moves_are_needed(
   }
 }
 
+// If an item's replies fit at an inset, then so do its node's.
 proof fn fit_is_room(
   items: [Item],
   thread: Tree,

@@ -26,6 +26,7 @@ spec fn Draft.has_row_in(self, view: Int, at: Int) -> Bool {
     or (starts_run(@nodes, @indents, at) and @view_of(tree.parent_of(@nodes, at)) == view)
 }
 
+// A continuation view has just the nodes that its link counts.
 proof fn view_is_a_run(draft: Draft, view: Int) {
   require draft.is_of_tree() and 0 < view < draft.views.size
 
@@ -34,6 +35,7 @@ proof fn view_is_a_run(draft: Draft, view: Int) {
   claim is_run(draft.nodes, draft.indents, start, draft.end_of(view))
 }
 
+// A branch is in its top node's view, or in later ones.
 proof fn branch_is_no_earlier(draft: Draft, top: Int, at: Int) {
   require draft.is_of_tree() and 0 <= top <= at < draft.nodes.size and at < draft.nodes[top].end
   claim draft.view_of(at) >= draft.view_of(top)
@@ -44,6 +46,7 @@ proof fn branch_is_no_earlier(draft: Draft, top: Int, at: Int) {
   }
 }
 
+// A run's siblings are all in one view, and their branches are there or in later ones.
 proof fn run_is_no_earlier(draft: Draft, first: Int, end: Int, at: Int) {
   spec nodes = draft.nodes
 
@@ -109,6 +112,7 @@ proof fn row_is_within_view(draft: Draft, view: Int, row: Int) {
   }
 }
 
+// Of the nodes behind a link, only the first has a row in the link's view.
 proof fn link_hides_run(draft: Draft, view: Int, row: Int, hidden: Int) {
   require draft.is_of_tree()
     and 0 <= view < draft.views.size
@@ -183,6 +187,7 @@ proof fn rows_leave_no_gap(draft: Draft, view: Int, row: Int) {
   }
 }
 
+// The first `count` rows of a view account for its nodes up to the next row's.
 proof fn rows_add_up(draft: Draft, view: Int, count: Int) {
   require draft.is_of_tree() and 0 < view < draft.views.size
 
