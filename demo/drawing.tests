@@ -11,3 +11,14 @@ test "the rail carries on through a link, to the reply that follows it" {
   expect draw_row(rows[1], "a link that wraps") == ["├ a link", "│ that wraps"]
   expect draw_row(rows[2], "a reply") == ["└──● a reply"]
 }
+
+test "a comment with no words still has its marker, for its replies to hang from" {
+  items = [none, some(0), some(1), some(1)].map(parent => Item { parent, min_width: 5 })
+  rows = deepthreads.lay_out(items, 12).views[0].rows
+  expect draw_row(rows[1], each("", " ")) == ["│", "● "]
+}
+
+test "a blank line between paragraphs is kept" {
+  row = deepthreads.lay_out([Item { parent: none, min_width: 5 }], 12).views[0].rows[0]
+  expect draw_row(row, "one\n\ntwo") == ["● one", "  ", "  two"]
+}
