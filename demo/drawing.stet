@@ -6,11 +6,12 @@ import unicode/wrapping
 pub const marker_width = 2
 
 // Breaks text at spaces, and inside any word that's too long. It takes each character to be one
-// column wide, as the demo's are.
+// column wide, as the demo's are. A blank text is still one line, for its row's marker.
 pub fn wrap(text: Str, columns: Int) -> List<Text> {
   var lines = List<Text>()
   for line in wrapping.at_spaces(text, F64(columns), word => F64(word.char_count())) {
     characters = line.char_list()
+    if characters.is_empty() { lines.push("") }
     for piece in characters.chunks(columns) { lines.push(piece.map(each => "{each}").join("")) }
   }
 
