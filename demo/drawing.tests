@@ -22,3 +22,10 @@ test "a blank line between paragraphs is kept" {
   row = deepthreads.lay_out([Item { parent: none, min_width: 5 }], 12).views[0].rows[0]
   expect draw_row(row, "one\n\ntwo") == ["● one", "  ", "  two"]
 }
+
+test "text is wrapped by the columns that it takes, and an accent stays with its letter" {
+  row = deepthreads.lay_out([Item { parent: none, min_width: 5 }], 7).views[0].rows[0]
+  expect draw_row(row, "日本語です") == ["● 日本", "  語で", "  す"]
+  expect draw_row(row, "fiance\u{301}e") == ["● fianc", "  e\u{301}e"]
+  expect draw_row(row, "cafe\u{301}s") == ["● cafe\u{301}s"]
+}
