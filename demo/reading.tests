@@ -1,6 +1,7 @@
-// Reads the tree back from the characters that are drawn, whatever the comments say.
+// Checks the characters that are drawn, whatever the comments say.
 import deepthreads { Item, Layout, Row }
 import random
+import unicode
 import ./drawing
 import /tests/threads { Case }
 
@@ -12,11 +13,13 @@ const texts: List<Text> = [
   "two\n\nparagraphs",
   "enough short words to fill more than one line of any row",
   "one_word_that_is_longer_than_the_widest_of_the_screens_here",
+  "空白のない長い文章は、どの画面でも一行には収まりません。",
+  "de\u{301}ja\u{300} vu 👍🏽👍🏽👍🏽 👩\u{200d}🍳 and ❤\u{fe0f}",
 ]
 
-// The same discussion, with room in every row for the marker and some text.
-fn drawable(case: Case) -> Case {
-  spare = drawing.marker_width + 1
+// The same discussion, with room in every row for the marker and some columns of text.
+fn drawable(case: Case, columns: Size) -> Case {
+  spare = drawing.marker_width + columns
   items = case.items.map(item => Item { ..item, min_width: item.min_width + spare })
   Case { ..case, items, screen: case.screen + spare }
 }
@@ -68,7 +71,7 @@ fn parent_row(case: Case, layout: Layout, view: Size, row: Row) -> Size? {
 
 test "each row is drawn once, and its rail leads to its parent" (seed: Int) {
   var rng = random.new(seed)
-  case = drawable(threads.random_case(seed))
+  case = drawable(threads.random_case(seed), 1)
   layout = case.lay_out()
   for index, view in layout.views {
     picture = draw(view.rows, edit rng).map(line => line.char_list())
@@ -76,5 +79,21 @@ test "each row is drawn once, and its rail leads to its parent" (seed: Int) {
     expect markers.map(marker => marker.column) == view.rows.map(row => row.inset)
     expect markers.map(marker => top_of_rail(picture, marker))
       == view.rows.map(row => parent_row(case, layout, index, row).map(at => markers[at]))
+  }
+}
+
+// The characters as a reader counts them, without the rails, the markers and the white space.
+fn printed(text: Str) -> List<Text> {
+  unicode.graphemes(text).map(each => "{each}").filter(each => not "●│├└─ \n".contains(each))
+}
+
+test "a row stays on the screen, and shows each character of its text whole" (seed: Int) {
+  var rng = random.new(seed)
+  case = drawable(threads.random_case(seed), 2)  // The widest character takes two columns.
+  for row in case.lay_out().views.flat_map(view => view.rows) {
+    text = texts[rng.below(texts.size)]
+    lines = drawing.draw_row(row, text)
+    expect lines.all(line => unicode.display_width(line) <= case.screen)
+    expect lines.flat_map(line => printed(line)) == printed(text)
   }
 }
