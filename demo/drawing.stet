@@ -1,24 +1,38 @@
 // Draws a view as text, with a column for each unit of width.
 import deepthreads { Row }
+import unicode
 import unicode/wrapping
 
 // A marker and the space after it. They're part of a row's width.
 pub const marker_width = 2
 
-// Breaks text at spaces, and inside any word that's too long. It takes each character to be one
-// column wide, as the demo's are. A blank text is still one line, for its row's marker.
+// Breaks text at spaces, and inside any word that's too long. A blank text is still one line, for
+// its row's marker. A line is only too wide if a single character is.
 pub fn wrap(text: Str, columns: Int) -> List<Text> {
+  require columns > 0
+
   var lines = List<Text>()
-  for line in wrapping.at_spaces(text, F64(columns), word => F64(word.char_count())) {
-    characters = line.char_list()
-    if characters.is_empty() { lines.push("") }
-    for piece in characters.chunks(columns) { lines.push(piece.map(each => "{each}").join("")) }
+  for line in wrapping.at_spaces(text, F64(columns), word => F64(unicode.display_width(word))) {
+    var piece = "", used = 0
+    for character in unicode.graphemes(line) {
+      width = unicode.display_width(character)
+      if used > 0 and used + width > columns {
+        lines.push(replace(edit piece, ""))
+        used = 0
+      }
+
+      piece.add(character)
+      used += width
+    }
+
+    lines.push(piece)
   }
 
   lines
 }
 
-// The lines of one row. Its text is wrapped beside the rails.
+// The lines of one row. Its text is wrapped beside the rails, so the row has to be wider than its
+// marker.
 pub fn draw_row(row: Row, text: Str) -> List<Text> {
   var lines = List<Text>()
 
