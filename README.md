@@ -111,6 +111,7 @@ These hold for every call of `lay_out`, and rules.stet states them exactly.
 - The rails that leave each row are exactly those that enter the next, and none enters a view's top or leaves its bottom. They never cross a row's box or each other.
 - Siblings keep their order, and so do top-level items, if you read each continuation view where its link is. With the parents, that gives back the whole tree.
 - In its parent's view, an only reply keeps the parent's inset, and a reply with siblings is indented by between the narrow and the wide step.
+- Siblings that are in one view start at the same inset.
 - A fork takes the wide step, or else the widest at which all that's below it in that view still fits.
 - A reply moves to another view exactly when it wouldn't fit in its parent's, even if every step on the way to it were narrow.
 - An item has a back link exactly when its parent is distant, and it points to the parent's row.

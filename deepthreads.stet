@@ -118,6 +118,7 @@ pub fn lay_out(items: [Item], width: Size, steps: Steps = Steps {}, near_rows: S
   claim if succeeds { no_reply_looks_like_parents_sibling(items, result) }
   claim if succeeds { keeps_order_of_siblings(items, result) }
   claim if succeeds { indents_only_at_forks(items, result, steps) }
+  claim if succeeds { siblings_line_up(items, result) }
   claim if succeeds {
     moves_only_what_cannot_fit(items, result, width, steps.narrow)
   }

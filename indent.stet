@@ -66,12 +66,18 @@ pub fn indent(nodes: [Node], screen: Size, steps: Steps) -> List<Indent> {
   claim result.size == nodes.size and follow_the_rules(nodes, result, screen, steps)
   claim move_only_for_room(nodes, result, screen, steps.narrow)
   claim are_widest(nodes, result, screen, steps)
+  claim are_lined_up(nodes, result)
 
   tightest = tightest_indents(nodes, screen, steps.narrow)
   slack = slack_of_replies(nodes, tightest, screen)
   var indents = List<Indent>()
   for at, node in nodes {
     invariant every done, each in indents { 0 <= each.inset - tightest[done].inset <= slack[done] }
+    invariant every done, each in indents {
+      if nodes[done].parent is some(parent) and nodes[parent].is_fork and not each.is_moved {
+        each.inset == min(indents[parent].inset + steps.wide, tightest[done].inset + slack[parent])
+      }
+    }
 
     var widened = tightest[at]
     if node.parent is some(parent) and not widened.is_moved {
@@ -130,6 +136,17 @@ pub spec fn least_inset(nodes: [Node], at: Int, screen: Int, narrow: Int) -> Int
     if has_room(nodes[at], inset, screen) { inset } else { 0 }
   } else {
     0
+  }
+}
+
+// Siblings share an inset, if both have moved or neither has.
+pub spec fn are_lined_up(nodes: [Node], indents: [Indent]) -> Bool {
+  indents.size <= nodes.size and every a, one in indents {
+    every b, other in indents {
+      if nodes[a].parent == nodes[b].parent and one.is_moved == other.is_moved {
+        one.inset == other.inset
+      }
+    }
   }
 }
 

@@ -32,6 +32,10 @@ test "a shallow branch keeps its wide steps beside a deep one" {
   expect insets(comb + [(6, 5), (6, 5)], 13) == [0, 1, 2, 3, 3, 2, 1, 4, 4]
 }
 
+test "a wide reply that stays narrows the step for its siblings too" {
+  expect insets([(none, 5), (0, 18), (0, 5)], 20) == [0, 2, 2]
+}
+
 test "a wide item moves by itself, and doesn't narrow its siblings' step" {
   expect insets([(none, 5), (0, 5), (0, 20), (0, 5)], 20) == [0, 3, none, 3]
 }

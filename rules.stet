@@ -283,6 +283,19 @@ pub spec fn indents_only_at_forks(items: [Item], layout: Layout, steps: Steps) -
   }
 }
 
+// Siblings that are in one view start at the same inset, so none looks like another's reply.
+pub spec fn siblings_line_up(items: [Item], layout: Layout) -> Bool {
+  every a, one in items {
+    every b, other in items {
+      if one.parent == other.parent {
+        row_of(layout, a) is some(row)
+          and row_of(layout, b) is some(other_row)
+          and (layout.places[a].view != layout.places[b].view or row.inset == other_row.inset)
+      }
+    }
+  }
+}
+
 // A reply stays in its parent's view exactly when it would fit there, if every step were narrow.
 pub spec fn moves_only_what_cannot_fit(
   items: [Item],
