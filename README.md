@@ -105,6 +105,7 @@ These hold for every call of `lay_out`, and rules.stet states them exactly.
 - A reply is lower in its parent's view, or else in a later view.
 - Every row ends at the screen's edge, whether it's an item's or a link's. An item has its minimum width, and at least 1, or the whole screen if that's less.
 - Each continuation view has some rows and just one link, in an earlier view. A link has its parent's inset and width. It counts the replies that head its view, and all the items there and in further views.
+- Consecutive replies that move share a view, and so a link.
 - Going up a reply's incoming rail, the first item that you meet is its parent. For a reply that has moved, that's true of the row that links to its view. A top-level item is in the main view, with no incoming rail. So every parent can be recovered.
 - That rail is drawn all the way: it leaves the parent's marker, and runs through every row between.
 - A reply never looks like its parent's sibling. If the two are in one view, the reply has an incoming rail, and they don't both branch off at the same inset.
@@ -123,7 +124,7 @@ These hold for every call of `lay_out`, and rules.stet states them exactly.
 The proofs stop at the `Layout`. Drawing it, rails included, is up to you.
 
 ## What's only tested
-- Consecutive replies that move share a view, and views are numbered in reading order. That's checked on every tree of up to five items, at several widths, and on random trees of up to 120. The proved rules of layout are tested on those too, by code that's independent of the claims.
+- Views are numbered in reading order. That's checked on every tree of up to five items, at several widths, and on random trees of up to 120. The proved rules of layout are tested on those too, by code that's independent of the claims.
 - `items_of` is compared with a plain search, on ids that are text.
 - The demo's drawing and the default steps and `near_rows` are tested by examples.
 

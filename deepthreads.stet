@@ -112,6 +112,7 @@ pub fn lay_out(items: [Item], width: Size, steps: Steps = Steps {}, near_rows: S
   claim if succeeds { rows_end_at_edge(result.views, width) }
   claim if succeeds { links_each_view_once(result.views) }
   claim if succeeds { links_have_right_counts(result.views) }
+  claim if succeeds { consecutive_replies_move_together(items, result) }
   claim if succeeds { rails_lead_to_parents(items, result) }
   claim if succeeds { rails_are_drawn(items, result) }
   claim if succeeds { rails_join_up(result.views) }
@@ -136,6 +137,7 @@ pub fn lay_out(items: [Item], width: Size, steps: Steps = Steps {}, near_rows: S
     steps_indent_forks(items, thread, draft, width, steps)
     rails_find_parents(items, thread, draft, layout)
     siblings_stay_in_order(items, thread, draft, layout)
+    runs_move_together(items, thread, draft, layout)
     links_count_their_views(draft)
     views_are_joined_up(draft)
     joined_rails_are_drawn(items, layout)

@@ -119,6 +119,27 @@ spec fn items_in(row: Row) -> Int {
   }
 }
 
+// If a reply and its next sibling have both left their parent's view, they're in the same one.
+pub spec fn consecutive_replies_move_together(items: [Item], layout: Layout) -> Bool {
+  places = layout.places
+  places.size == items.size and every a, one in items {
+    every b in 0..items.size {
+      if one.parent is some(parent) and is_next_sibling(items, a, b) {
+        parent < places.size
+          and (places[a].view == places[b].view
+            or places[a].view == places[parent].view
+            or places[b].view == places[parent].view)
+      }
+    }
+  }
+}
+
+spec fn is_next_sibling(items: [Item], one: Int, next: Int) -> Bool {
+  0 <= one < next < items.size
+    and items[next].parent == items[one].parent
+    and every between in one + 1..next { items[between].parent != items[one].parent }
+}
+
 // A top-level item is in the main view and has no rail leading to it. From a reply, the rail leads
 // to its parent. If it has no rail, then the rail of the row that links to its view does.
 pub spec fn rails_lead_to_parents(items: [Item], layout: Layout) -> Bool {

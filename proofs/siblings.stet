@@ -1,4 +1,5 @@
-// Why siblings are read in the order that they were listed in.
+// Why siblings are read in the order that they were listed in, and why consecutive ones that
+// move share a view.
 
 part of deepthreads
 
@@ -39,5 +40,38 @@ proof fn siblings_stay_in_order(items: [Item], thread: Tree, draft: Draft, layou
     prove draft.nodes[earlier].parent == draft.nodes[later].parent and earlier < later
     if is_moved(draft.indents, earlier) { run_shares_view(draft, earlier, earlier) }
     if is_moved(draft.indents, later) { run_shares_view(draft, later, earlier) }
+  }
+}
+
+proof fn next_sibling_is_next_node(items: [Item], thread: Tree, one: Int, next: Int) {
+  spec nodes = thread.nodes
+
+  require tree.is_tree_of(items, thread) and is_next_sibling(items, one, next)
+  require tree.is_in_reading_order(nodes) and tree.has_exact_branches(nodes)
+  require tree.keeps_sibling_order(nodes)
+
+  spec (earlier, later) = (thread.positions[one], thread.positions[next])
+  claim nodes[later].previous_sibling == earlier
+
+  prove nodes[earlier].parent == nodes[later].parent and earlier < later
+  if nodes[later].previous_sibling is some(previous) {
+    prove earlier <= previous
+    prove items[nodes[previous].item].parent == items[one].parent
+  }
+}
+
+proof fn runs_move_together(items: [Item], thread: Tree, draft: Draft, layout: Layout) {
+  require draft.is_layout_of(items, thread, layout) and draft.is_of_tree()
+  require tree.keeps_sibling_order(draft.nodes)
+  claim consecutive_replies_move_together(items, layout)
+
+  prove every a in 0..items.size {
+    every b in 0..items.size {
+      if is_next_sibling(items, a, b) {
+        draft.nodes[thread.positions[b]].previous_sibling == thread.positions[a]
+      }
+    }
+  } by {
+    next_sibling_is_next_node(items, thread, a, b)
   }
 }

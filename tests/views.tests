@@ -1,4 +1,4 @@
-// Checks how the replies that move are shared out among views, which no claim says.
+// Checks how the replies that move are shared out among views.
 import deepthreads { Layout }
 import ./threads { Case }
 
