@@ -106,6 +106,7 @@ These hold for every call of `lay_out`, and rules.stet states them exactly.
 - Every row ends at the screen's edge, whether it's an item's or a link's. An item has its minimum width, and at least 1, or the whole screen if that's less.
 - Each continuation view has some rows and just one link, in an earlier view. A link has its parent's inset and width. It counts the replies that head its view, and all the items there and in further views.
 - Consecutive replies that move share a view, and so a link.
+- Views are numbered in the order that you come to them, if you follow each link as you meet it.
 - Going up a reply's incoming rail, the first item that you meet is its parent. For a reply that has moved, that's true of the row that links to its view. A top-level item is in the main view, with no incoming rail. So every parent can be recovered.
 - That rail is drawn all the way: it leaves the parent's marker, and runs through every row between.
 - A reply never looks like its parent's sibling. If the two are in one view, the reply has an incoming rail, and they don't both branch off at the same inset.
@@ -124,9 +125,10 @@ These hold for every call of `lay_out`, and rules.stet states them exactly.
 The proofs stop at the `Layout`. Drawing it, rails included, is up to you.
 
 ## What's only tested
-- Views are numbered in reading order. That's checked on every tree of up to five items, at several widths, and on random trees of up to 120. The proved rules of layout are tested on those too, by code that's independent of the claims.
 - `items_of` is compared with a plain search, on ids that are text.
 - The demo's drawing and the default steps and `near_rows` are tested by examples.
+
+The proved rules of layout are tested too, by code that's independent of the claims: on every tree of up to five items, at several widths, and on random trees of up to 120.
 
 No limit on time or memory is proved. test/large.stet lays out a million items in each of five shapes, including a chain a million deep. Each took between 0.1 and 0.4 seconds, and the run peaked at 450 MB. Time and memory grow with the number of rows and the rails beside them.
 

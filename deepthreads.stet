@@ -113,6 +113,7 @@ pub fn lay_out(items: [Item], width: Size, steps: Steps = Steps {}, near_rows: S
   claim if succeeds { links_each_view_once(result.views) }
   claim if succeeds { links_have_right_counts(result.views) }
   claim if succeeds { consecutive_replies_move_together(items, result) }
+  claim if succeeds { are_numbered_in_reading_order(result.views) }
   claim if succeeds { rails_lead_to_parents(items, result) }
   claim if succeeds { rails_are_drawn(items, result) }
   claim if succeeds { rails_join_up(result.views) }
@@ -139,6 +140,7 @@ pub fn lay_out(items: [Item], width: Size, steps: Steps = Steps {}, near_rows: S
     siblings_stay_in_order(items, thread, draft, layout)
     runs_move_together(items, thread, draft, layout)
     links_count_their_views(draft)
+    views_are_numbered_in_order(draft)
     views_are_joined_up(draft)
     joined_rails_are_drawn(items, layout)
     steps_are_widest(items, thread, draft, layout, width, steps)
@@ -157,6 +159,7 @@ fn place_nodes(nodes: [Node], indents: [Indent], screen: Size, near_rows: Size) 
   claim draft_of(nodes, indents, result).is_complete()
   claim draft_of(nodes, indents, result).nodes_link_back(near_rows)
   claim draft_of(nodes, indents, result).rows_have_rails()
+  claim draft_of(nodes, indents, result).views_start_in_order()
   claim rows_end_at_edge(result.views, screen)
 
   var views: List<View> = [View { rows: [], opened_from: none }]
@@ -169,6 +172,7 @@ fn place_nodes(nodes: [Node], indents: [Indent], screen: Size, near_rows: Size) 
     invariant draft.nodes_have_rows(), draft.nodes_are_joined(), draft.nodes_link_back(near_rows)
     invariant draft.owners_are_in_order(), draft.rows_have_owners(), draft.nodes_own_rows()
     invariant draft.views_start_with_runs(), draft.links_describe_runs(), draft.rows_have_rails()
+    invariant draft.views_start_in_order()
 
     var view: Size = 0
     if node.parent is some(parent) {

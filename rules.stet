@@ -140,6 +140,22 @@ spec fn is_next_sibling(items: [Item], one: Int, next: Int) -> Bool {
     and every between in one + 1..next { items[between].parent != items[one].parent }
 }
 
+// A reader who follows each link as they meet it comes to the views in the order of their numbers.
+pub spec fn are_numbered_in_reading_order(views: [View]) -> Bool {
+  every view in 2..views.size { items_before(views, view - 1) < items_before(views, view) }
+}
+
+// How many items that reader has read on coming to a view.
+spec fn items_before(views: [View], view: Int) -> Int {
+  decreases max(view, 0)
+
+  if opener_of(views, view) is some(link) and link.view < view {
+    items_before(views, link.view) + views[link.view].rows[..link.row].sum(row => items_in(row))
+  } else {
+    0
+  }
+}
+
 // A top-level item is in the main view and has no rail leading to it. From a reply, the rail leads
 // to its parent. If it has no rail, then the rail of the row that links to its view does.
 pub spec fn rails_lead_to_parents(items: [Item], layout: Layout) -> Bool {

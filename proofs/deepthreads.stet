@@ -129,6 +129,10 @@ spec fn Draft.views_start_with_runs(self) -> Bool {
   }
 }
 
+spec fn Draft.views_start_in_order(self) -> Bool {
+  every view in 2..@views.size { @owner_at(view - 1, 0) < @owner_at(view, 0) }
+}
+
 spec fn Draft.links_describe_runs(self) -> Bool {
   every view_index, view in @views {
     every row_index, row in view.rows {

@@ -1,4 +1,5 @@
-// Why a view's rows cover its nodes in order, with no gaps, and so why a link's counts are right.
+// Why a view's rows cover its nodes in order, with no gaps, and so why a link's counts are right
+// and the views are numbered in reading order.
 
 part of deepthreads
 
@@ -228,5 +229,46 @@ proof fn links_count_their_views(draft: Draft) {
       and counts_view(link, draft.views[view])
   } by {
     rows_add_up(draft, view, draft.views[view].rows.size)
+  }
+}
+
+// Each row's node comes after all those that the rows above it stand for.
+proof fn rows_above_add_up(draft: Draft, view: Int, index: Int) {
+  require draft.is_of_tree()
+    and 0 <= view < draft.views.size
+    and 0 <= index < draft.views[view].rows.size
+
+  claim draft.owner_at(view, index)
+    == draft.start_of(view) + draft.views[view].rows[..index].sum(row => items_in(row))
+
+  decreases index
+
+  if index > 0 {
+    rows_above_add_up(draft, view, index - 1)
+    rows_leave_no_gap(draft, view, index - 1)
+  } else if view == 0 {
+    prove draft.view_of(0) == 0
+  }
+}
+
+proof fn view_starts_where_it_is_read(draft: Draft, view: Int) {
+  require draft.is_of_tree() and 0 <= view < draft.views.size
+  claim items_before(draft.views, view) == draft.start_of(view)
+  decreases view
+
+  if opener_of(draft.views, view) is some(link) {
+    view_starts_where_it_is_read(draft, link.view)
+    rows_above_add_up(draft, link.view, link.row)
+  }
+}
+
+proof fn views_are_numbered_in_order(draft: Draft) {
+  require draft.is_of_tree() and draft.views_start_in_order()
+  claim are_numbered_in_reading_order(draft.views)
+
+  prove every view in 0..draft.views.size {
+    items_before(draft.views, view) == draft.start_of(view)
+  } by {
+    view_starts_where_it_is_read(draft, view)
   }
 }
