@@ -100,7 +100,7 @@ Draw the rails: without them, an only reply looks like its parent's sibling. dem
 
 ## What's proved
 These hold for every call of `lay_out`, and rules.stet states them exactly.
-- It finishes without a panic, given the memory. It refuses items only if the one that it names has a missing parent, or never leads to the top level.
+- It finishes without a panic, given the memory. It refuses items only if the one that it names has a missing parent, or has ancestors that go round in a circle, and it says which.
 - Every item has exactly one row, and `places` says where.
 - A reply is lower in its parent's view, or else in a later view.
 - Every row ends at the screen's edge, whether it's an item's or a link's. An item has its minimum width, and at least 1, or the whole screen if that's less.

@@ -6,7 +6,8 @@ part proofs/tree
 // list, or none at the top level. `min_width` is the least room that it needs, with its marker.
 pub data Item { parent: Size?, min_width: Size }
 
-// Why some items don't make a tree. Each case holds the position of an item that's at fault.
+// Why some items don't make a tree. Each case holds the position of an item that's at fault, or for
+// `circular`, of one that's in the circle or below it.
 pub type NotATree = missing_parent(Size) | circular(Size) | duplicate_id(Size)
 
 NotATree is Shown {
@@ -151,8 +152,8 @@ pub fn Tree.new(items: [Item]) -> Tree fails NotATree {
 
   // No path from the top level leads to an item that's still waiting.
   if waiting.min() is some(item) and item < items.size {
-    prove every steps: Size { not reaches_top(items, item, steps) } by {
-      never_reaches_top(items, waiting, item, steps)
+    prove every steps: Size { not ancestors_end(items, item, steps) } by {
+      ancestors_never_end(items, waiting, item, steps)
     }
 
     fail :circular(item)
@@ -172,16 +173,18 @@ pub spec fn is_at_fault(items: [Item], problem: NotATree) -> Bool {
     :missing_parent(item) =>
       item < items.size and items[item].parent is some(parent) and parent >= items.size
     :circular(item) => item < items.size
-      and every steps: Size { not reaches_top(items, item, steps) }
+      and every steps: Size { not ancestors_end(items, item, steps) }
     :duplicate_id(_) => false
   }
 }
 
-// Whether going from an item to its parent, at most `steps` times, leads to a top-level item.
-pub spec fn reaches_top(items: [Item], item: Int, steps: Int) -> Bool {
-  if steps < 0 or not 0 <= item < items.size { return false }
+// Whether going from an item to its parent, at most `steps` times, comes to an end: at a top-level
+// item or at a missing one.
+pub spec fn ancestors_end(items: [Item], item: Int, steps: Int) -> Bool {
+  if steps < 0 { return false }
+  if not 0 <= item < items.size { return true }
   parent = items[item].parent else return true
-  reaches_top(items, parent, steps - 1)
+  ancestors_end(items, parent, steps - 1)
 }
 
 pub spec fn has_two_replies(items: [Item], parent: Int) -> Bool {

@@ -27,6 +27,14 @@ test "a parent that isn't in the list is refused" {
   expect "{NotATree.missing_parent(1)}" == "the parent of item 1 isn't in the list"
 }
 
+test "a reply below a missing parent isn't taken for a circle" {
+  expect tree_of([1, 2, 9]) fails :missing_parent(2)
+}
+
+test "the item that's named for a circle may be a reply below it" {
+  expect tree_of([1, 2, 1]) fails :circular(0)
+}
+
 test "items that answer themselves or each other are refused" {
   expect tree_of([0]) fails :circular(0)
   expect tree_of([none, 2, 1, 0]) fails :circular(1)

@@ -32,16 +32,16 @@ spec fn is_waiting(items: [Item], waiting: [Size], item: Int) -> Bool {
     and item >= waiting[owner_of(items, item)]
 }
 
-// If the parent of each waiting item is waiting too, then none of them leads to the top level.
-proof fn never_reaches_top(items: [Item], waiting: [Size], start: Int, steps: Int) {
+// If the parent of each waiting item is waiting too, then their ancestors go on for ever.
+proof fn ancestors_never_end(items: [Item], waiting: [Size], start: Int, steps: Int) {
   require is_waiting(items, waiting, start)
   require every item in 0..items.size {
     if is_waiting(items, waiting, item) { is_waiting(items, waiting, owner_of(items, item)) }
   }
 
-  claim not reaches_top(items, start, steps)
+  claim not ancestors_end(items, start, steps)
 
   if steps >= 0 {
-    never_reaches_top(items, waiting, owner_of(items, start), steps - 1)
+    ancestors_never_end(items, waiting, owner_of(items, start), steps - 1)
   }
 }
