@@ -118,14 +118,14 @@ These hold for every call of `lay_out`, and rules.stet states them exactly.
 - A reply moves to another view exactly when it wouldn't fit in its parent's, even if every step on the way to it were narrow.
 - An item has a back link exactly when its parent is distant, and it points to the parent's row.
 
-`items_of` is proved for comments and ids that are Ints, with any functions to read them that just return an answer, and always the same one. It's the same code for your own types, but the proof isn't made for them.
+`items_of` is proved for ids that are Ints or text, with Ints for comments, and any functions to read them that just return an answer, and always the same one. It's the same code for your own types. To have it proved for them, put a claim on your own function that calls it.
 - Each comment gets an item at its own position, with its minimum width, and with the position of the comment that it answers.
 - It refuses comments exactly when an id is repeated or a parent's id is unknown, and names a comment that's at fault. It leaves circles for `lay_out` to refuse.
 
 The proofs stop at the `Layout`. Drawing it, rails included, is up to you.
 
 ## What's only tested
-- `items_of` is compared with a plain search, on ids that are text.
+- `items_of` is compared with a plain search, on comments that are records.
 - The demo's drawing and the default steps and `near_rows` are tested by examples.
 
 The proved rules of layout are tested too, by code that's independent of the claims: on every tree of up to five items, at several widths, and on random trees of up to 120.

@@ -1,5 +1,4 @@
-// Checks `items_of` against a plain search. Its claims are proved for ids that are Ints, so the ids
-// here are text.
+// Checks `items_of` against a plain search, on comments that are records and ids that are text.
 import deepthreads { Item, NotATree }
 
 // With so few names, a short list often repeats one, or answers one that it doesn't have.
