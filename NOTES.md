@@ -3,6 +3,8 @@
 ## Open questions about the spec
 - **May a single reply share an inset with its parent's siblings?** The spec wants single replies run straight down, and never drawn as the parent's sibling. Here they keep the inset, and the rails tell them apart: a sibling hangs from the grandparent's rail by an elbow, and a single reply hangs straight from its parent. So a host has to draw the rails.
 - **When does the screen "allow" a minimum width?** Here, whenever that minimum is no more than the screen's width. An item that needs more gets the whole screen.
+- **Does a link to a continuation view need a minimum width?** The spec only promises one to items. Here a link has its parent's width, which can be as little as 1. The alternative is a parameter for it, which would narrow some steps and move some parents.
+- **Are wide screens in scope for very deep threads?** Each row lists all the rails beside it, so memory grows with the rows times `width / narrow`. That's little on a phone, but 20,000 items in nested forks take 1.1 GB if the width is as good as unlimited. The alternatives are to limit the rails in a view, or to have rows share them, which changes `Rails`.
 
 ## Rules that must always hold
 1. Every comment is shown exactly once.
@@ -23,4 +25,5 @@
 - A continuation view doesn't repeat the parent. Its replies start at the left edge, and each has a back link.
 - Continuation views are numbered in the reading order of their first replies.
 - A minimum width of 0 counts as 1, so that the row's marker is on the screen.
+- One missing parent or circle has the whole discussion refused, so a deleted comment needs an item for as long as its replies stay. The item that's named for a circle may be a reply below it.
 - No items give one empty view, and a screen of width 0 gives rows of width 0.

@@ -98,6 +98,8 @@ Draw the rails: without them, an only reply looks like its parent's sibling. dem
 | `rails.has_outgoing` | A line from the marker to the row's bottom. |
 | `back_link` | A link to the parent's view and row. It's there if the parent is in another view, or more than `near_rows` rows above, which is 8 by default. |
 
+A link to a continuation view sits on its parent's rail, which may carry on below it to later replies. So draw its marker as a junction, such as `├` or `└`. With a comment's marker, it would look like an only reply, and the next reply would seem to answer it. A link has only its parent's width, so keep its label short, or let it wrap.
+
 ## What's proved
 These hold for every call of `lay_out`, and rules.stet states them exactly.
 - It finishes without a panic, given the memory. It refuses items only if the one that it names has a missing parent, or has ancestors that go round in a circle, and it says which.
@@ -110,7 +112,7 @@ These hold for every call of `lay_out`, and rules.stet states them exactly.
 - Going up a reply's incoming rail, the first item that you meet is its parent. For a reply that has moved, that's true of the row that links to its view. A top-level item is in the main view, with no incoming rail. So every parent can be recovered.
 - That rail is drawn all the way: it leaves the parent's marker, and runs through every row between.
 - A reply never looks like its parent's sibling. If the two are in one view, the reply has an incoming rail, and they don't both branch off at the same inset.
-- The rails that leave each row are exactly those that enter the next, and none enters a view's top or leaves its bottom. They never cross a row's box or each other.
+- The rails that leave each row are exactly those that enter the next, and none enters a view's top or leaves its bottom. They never cross each other or a row's box, apart from running through a link's marker.
 - Siblings keep their order, and so do top-level items, if you read each continuation view where its link is. With the parents, that gives back the whole tree.
 - In its parent's view, an only reply keeps the parent's inset, and a reply with siblings is indented by between the narrow and the wide step.
 - Siblings that are in one view start at the same inset.
@@ -126,11 +128,12 @@ The proofs stop at the `Layout`. Drawing it, rails included, is up to you.
 
 ## What's only tested
 - `items_of` is compared with a plain search, on comments that are records.
-- The demo's drawing and the default steps and `near_rows` are tested by examples.
+- The demo's drawing is tested on random trees, with blank, long and wide texts. Each drawn rail leads to the right parent, and no line runs off the screen or loses a character, if the row has room for the widest one.
+- The default steps and `near_rows` are tested by examples.
 
 The proved rules of layout are tested too, by code that's independent of the claims: on every tree of up to five items, at several widths, and on random trees of up to 120.
 
-No limit on time or memory is proved. test/large.stet lays out a million items in each of five shapes, including a chain a million deep. Each took between 0.1 and 0.4 seconds, and the run peaked at 450 MB. Time and memory grow with the number of rows and the rails beside them.
+No limit on time or memory is proved. test/large.stet lays out a million items in each of five shapes, including a chain a million deep. Each took between 0.1 and 0.4 seconds, and the run peaked at 450 MB. Time and memory grow with the number of rows and the rails beside them, and each row lists its own rails, up to `width / narrow` of them. So mind a wide screen with a tiny step: 100,000 items in nested forks, at a width of 1,920, took 170 MB with a narrow step of 8, and 1 GB with one of 1. Don't pass a huge width to mean "no limit", as memory then grows with the square of the depth.
 
 ## What's checked at run time
 `Steps` panics as you make it, unless 1 <= `narrow` <= `wide`.

@@ -54,7 +54,7 @@ pub data Rails {
 pub type Content = item(Size) | continuation(Continuation)
 
 // Some consecutive `replies` to one item have moved to `view`. With all that's below them, there
-// and in further views, they come to `items`.
+// and in further views, they come to `items`. The row's marker is a junction on the parent's rail.
 pub data Continuation { view: Size, replies: Size, items: Size }
 
 // Makes an item for each of the caller's own comments, which name their parents by id. The items
