@@ -172,7 +172,7 @@ fn place_nodes(nodes: [Node], indents: [Indent], screen: Size, near_rows: Size) 
     invariant draft.nodes_have_rows(), draft.nodes_are_joined(), draft.nodes_link_back(near_rows)
     invariant draft.owners_are_in_order(), draft.rows_have_owners(), draft.nodes_own_rows()
     invariant draft.views_start_with_runs(), draft.links_describe_runs(), draft.rows_have_rails()
-    invariant draft.views_start_in_order()
+    invariant draft.views_start_in_order()  // A view is added when its first node comes up.
 
     var view: Size = 0
     if node.parent is some(parent) {

@@ -54,10 +54,6 @@ proof fn next_sibling_is_next_node(items: [Item], thread: Tree, one: Int, next: 
   claim nodes[later].previous_sibling == earlier
 
   prove nodes[earlier].parent == nodes[later].parent and earlier < later
-  if nodes[later].previous_sibling is some(previous) {
-    prove earlier <= previous
-    prove items[nodes[previous].item].parent == items[one].parent
-  }
 }
 
 proof fn runs_move_together(items: [Item], thread: Tree, draft: Draft, layout: Layout) {

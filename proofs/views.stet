@@ -246,8 +246,6 @@ proof fn rows_above_add_up(draft: Draft, view: Int, index: Int) {
   if index > 0 {
     rows_above_add_up(draft, view, index - 1)
     rows_leave_no_gap(draft, view, index - 1)
-  } else if view == 0 {
-    prove draft.view_of(0) == 0
   }
 }
 
