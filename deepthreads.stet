@@ -12,6 +12,7 @@ part proofs/siblings
 part proofs/views
 part proofs/rails
 
+import ./folding
 import ./indent { Indent }
 import ./tree { Node, Tree }
 
@@ -25,7 +26,14 @@ pub type Steps = indent.Steps
 // `:missing_parent(item)`, `:circular(item)` or `:duplicate_id(item)`.
 pub type NotATree = tree.NotATree
 
-// `views[0]` is the main view, and the rest are continuations. `places` says where each item is.
+// `Fold { item, keep }` keeps an item's first `keep` replies, and hides its others.
+pub type Fold = folding.Fold
+
+// `NoSuchItem { item, fold }`: the fold at position `fold` names an item that isn't in the list.
+pub type NoSuchItem = folding.NoSuchItem
+
+// `views[0]` is the main view, and the rest are continuations. `places` says where each item is,
+// which for a hidden item is the fold row that it's behind.
 pub data Layout { views: List<View>, places: List<Place> }
 
 pub data Place { view: Size, row: Size }
@@ -50,12 +58,17 @@ pub data Rails {
   has_outgoing: Bool,
 }
 
-// A row shows the item at a position in the caller's list, or stands in for replies that moved.
-pub type Content = item(Size) | continuation(Continuation)
+// A row shows the item at a position in the caller's list, or stands in for replies that have moved
+// or are hidden.
+pub type Content = item(Size) | continuation(Continuation) | fold(Folded)
 
-// Some consecutive `replies` to one item have moved to `view`. With all that's below them, there
-// and in further views, they come to `items`. The row's marker is a junction on the parent's rail.
+// Some consecutive `replies` to one item have moved to `view`. With all that's below them, shown
+// or hidden, they come to `items`. The row's marker is a junction on the parent's rail.
 pub data Continuation { view: Size, replies: Size, items: Size }
+
+// The last `replies` to `item` are hidden. With all that's below them, they come to `items`. The
+// row's marker is the end of that item's rail.
+pub data Folded { item: Size, replies: Size, items: Size }
 
 // Makes an item for each of the caller's own comments, which name their parents by id. The items
 // are in the same order, so a row's item is also a position in `comments`.
@@ -128,9 +141,25 @@ pub fn lay_out(items: [Item], width: Size, steps: Steps = Steps {}, near_rows: S
   claim if succeeds { takes_widest_steps(items, result, width, steps) }
   claim if succeeds { links_to_distant_parents(items, result, near_rows) }
 
+  lay_out_folded(items, [], width, steps, near_rows) catch NoSuchItem(_) {
+    panic("only a fold can name an item that isn't there")
+  }
+}
+
+// Like `lay_out`, but with one row in place of the replies that each fold hides. The folds can be
+// in any order, and the smallest of an item's folds counts. Steps and moves are decided on the
+// whole tree, so an item that's still shown has the inset, width and rails that `lay_out` gives it.
+pub fn lay_out_folded(
+  items: [Item],
+  folds: [Fold],
+  width: Size,
+  steps: Steps = Steps {},
+  near_rows: Size = 8,
+) -> Layout fails NotATree | NoSuchItem {
   thread = Tree.new(items)
+  is_hidden = folding.hidden_nodes(items, thread, folds)
   indents = indent.indent(thread.nodes, width, steps)
-  by_node = place_nodes(thread.nodes, indents, width, near_rows)
+  by_node = place_nodes(thread.nodes, indents, is_hidden, width, near_rows)
   places = thread.positions.map(at => by_node.places[at])
   spec draft = draft_of(thread.nodes, indents, by_node)
   layout = Layout { views: take by_node.views, places }
@@ -151,10 +180,16 @@ pub fn lay_out(items: [Item], width: Size, steps: Steps = Steps {}, near_rows: S
 }
 
 // A layout whose `places` are in the order of the nodes, and not yet of the items. For the proofs,
-// `owners` has a node for each row: the one that it shows, or the first that it links to.
+// `owners` has a node for each row: the one that it shows, or the first that it stands in for.
 data Placed { views: List<View>, places: List<Place>, owners: ProofOnly<List<List<Size>>> }
 
-fn place_nodes(nodes: [Node], indents: [Indent], screen: Size, near_rows: Size) -> Placed {
+fn place_nodes(
+  nodes: [Node],
+  indents: [Indent],
+  is_hidden: [Bool],
+  screen: Size,
+  near_rows: Size,
+) -> Placed {
   proved require can_place(nodes, indents, screen)
   claim draft_of(nodes, indents, result).is_complete()
   claim draft_of(nodes, indents, result).nodes_link_back(near_rows)
@@ -174,6 +209,21 @@ fn place_nodes(nodes: [Node], indents: [Indent], screen: Size, near_rows: Size) 
     invariant draft.views_start_with_runs(), draft.links_describe_runs(), draft.rows_have_rails()
     invariant draft.views_start_in_order()  // A view is added when its first node comes up.
 
+    if is_hidden[at] and node.parent is some(parent) {
+      home = places[parent]
+      if is_hidden[parent] {
+        places.push(home)
+      } else if node.previous_sibling is some(sibling) and is_hidden[sibling] {
+        places.push(places[sibling])
+      } else {
+        row = fold_row(nodes, at, parent, views[home.view].rows[home.row])
+        places.push(add_row(edit views, home.view, row))
+        spec owners = owners.with_item_at(home.view, owners[home.view] + [at])
+      }
+
+      continue
+    }
+
     var view: Size = 0
     if node.parent is some(parent) {
       if not indents[at].is_moved {
@@ -183,7 +233,7 @@ fn place_nodes(nodes: [Node], indents: [Indent], screen: Size, near_rows: Size) 
       } else {
         view = views.size
         home = places[parent]
-        link = link_row(nodes, indents, at, views[home.view].rows[home.row], view)
+        link = link_row(nodes, indents, is_hidden, at, views[home.view].rows[home.row], view)
         opened_from = add_row(edit views, home.view, link)
         views.push(View { rows: [], opened_from })
         spec owners = owners.with_item_at(home.view, owners[home.view] + [at]) + [[]]
@@ -223,16 +273,24 @@ fn add_row(edit views: List<View>, view: Size, take row: Row) -> Place {
   place
 }
 
-// The row that stands in for the node `first`, and for the siblings that move along with it. It
-// sits on its parent's rail, since there may be no room to indent it.
-fn link_row(nodes: [Node], indents: [Indent], first: Size, parent_row: Row, view: Size) -> Row {
+// The row that stands in for the node `first`, and for the kept siblings that move along with it.
+fn link_row(
+  nodes: [Node],
+  indents: [Indent],
+  is_hidden: [Bool],
+  first: Size,
+  parent_row: Row,
+  view: Size,
+) -> Row {
   proved require first < nodes.size and indents.size == nodes.size
   proved require tree.is_in_reading_order(nodes) and tree.has_exact_branches(nodes)
   proved require nodes[first].parent is not none and indents[first].is_moved
   claim describes_run(nodes, indents, first, result)
 
   var last = first, replies = 1
-  while tree.next_sibling(nodes, nodes[last]) is some(next) and indents[next].is_moved {
+  while tree.next_sibling(nodes, nodes[last]) is some(next)
+      and indents[next].is_moved
+      and not is_hidden[next] {
     decreases nodes.size - last
     invariant first <= last < nodes.size
       and nodes[last].parent == nodes[first].parent
@@ -246,15 +304,30 @@ fn link_row(nodes: [Node], indents: [Indent], first: Size, parent_row: Row, view
   }
 
   proof no_siblings_between(nodes, first, last + 1, nodes[last].end)
+  link = Continuation { view, replies, items: nodes[last].end - first }
+  row_on_rail(:continuation(link), parent_row, tree.next_sibling(nodes, nodes[last]) is not none)
+}
+
+// The row that stands in for the node `first`, and for all that follows it in its parent's branch.
+fn fold_row(nodes: [Node], first: Size, parent: Size, parent_row: Row) -> Row {
+  var last = first, replies = 1
+  while tree.next_sibling(nodes, nodes[last]) is some(next) {
+    last = next
+    replies += 1
+  }
+
+  folded = Folded { item: nodes[parent].item, replies, items: nodes[parent].end - first }
+  row_on_rail(:fold(folded), parent_row, false)
+}
+
+// A row that stands in for replies sits on their parent's rail, since there may be no room to
+// indent it.
+fn row_on_rail(content: Content, parent_row: Row, has_outgoing: Bool) -> Row {
   Row {
-    content: :continuation(Continuation { view, replies, items: nodes[last].end - first }),
+    content,
     inset: parent_row.inset,
     width: parent_row.width,
-    rails: Rails {
-      passing: parent_row.rails.passing,
-      incoming: parent_row.inset,
-      has_outgoing: tree.next_sibling(nodes, nodes[last]) is not none,
-    },
+    rails: Rails { passing: parent_row.rails.passing, incoming: parent_row.inset, has_outgoing },
     back_link: none,
   }
 }

@@ -116,6 +116,7 @@ spec fn items_in(row: Row) -> Int {
   match row.content {
     :item(_) => 1
     :continuation(link) => link.items
+    :fold(folded) => folded.items
   }
 }
 

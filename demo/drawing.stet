@@ -67,7 +67,7 @@ fn first_gutter(row: Row) -> Text {
 fn marker(row: Row) -> Str {
   match row.content {
     :item(_) => "●"
-    :continuation(_) => if row.rails.has_outgoing { "├" } else { "└" }
+    :continuation(_) | :fold(_) => if row.rails.has_outgoing { "├" } else { "└" }
   }
 }
 

@@ -42,6 +42,7 @@ fn label(comments: [Comment], items: [deepthreads.Item], row: Row) -> Text {
       }
     }
     :continuation(link) => "» {link.items} more, see view {link.view}"
+    :fold(folded) => "+ {folded.items} more"
   }
 }
 

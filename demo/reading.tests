@@ -27,7 +27,7 @@ fn drawable(case: Case, columns: Size) -> Case {
 fn draw(rows: [Row], edit rng: random.Rng) -> List<Text> {
   rows.flat_map(row => drawing.draw_row(row, match row.content {
     :item(_) => texts[rng.below(texts.size)]
-    :continuation(_) => "» more"
+    :continuation(_) | :fold(_) => "» more"
   }))
 }
 
@@ -66,6 +66,7 @@ fn parent_row(case: Case, layout: Layout, view: Size, row: Row) -> Size? {
       if place.view == view { place.row } else { none }
     }
     :continuation(link) => parent_row(case, layout, view, layout.views[link.view].rows[0])
+    :fold(folded) => layout.places[folded.item].row
   }
 }
 

@@ -97,6 +97,7 @@ spec fn Draft.rows_have_owners(self) -> Bool {
           and link.view < @views.size
           and @views[link.view].opened_from is some(opener)
           and is_at(opener, view_index, row_index)
+        :fold(_) => is_at(@places[at], view_index, row_index)
       }
     }
   }
@@ -153,6 +154,8 @@ spec fn Draft.rows_have_rails(self) -> Bool {
           and row.rails.has_outgoing == (@nodes[at].end > at + 1)
         :continuation(link) => row.rails.passing == rails_passing(@nodes, @indents, parent)
           and row.rails.has_outgoing == (tree.parent_of(@nodes, at + link.items) == parent)
+        :fold(_) => row.rails.passing == rails_passing(@nodes, @indents, parent)
+          and not row.rails.has_outgoing
       }
     }
   }

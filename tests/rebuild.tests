@@ -55,6 +55,7 @@ fn read_view(layout: Layout, index: Size, opener: Size?, edit readings: List<Rea
         expect link.items == readings.size - start
         expect link.replies == readings[start..].count(reading => reading.parent == parent)
       }
+      :fold(_) => panic("a fold row, though there are no folds")
     }
   }
 
