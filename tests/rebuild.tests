@@ -1,9 +1,17 @@
 // Reads the tree back as a person would, by following rails and links.
-import deepthreads { Layout, Place, Row, View }
+import deepthreads { Fold, Layout, Place, Row, View }
 import ./threads { Case }
 
-// An item and the one that it seems to answer.
-data Reading { item: Size, parent: Size? }
+// An item and the one that it seems to answer. What's behind a fold row is read as that many items
+// with no name, and only the replies among them have a parent.
+data Reading { item: Size?, parent: Size? }
+
+fn hidden_readings(parent: Size?, replies: Size, total: Int) -> List<Reading> {
+  List.filled_by(total, at => Reading {
+    item: none,
+    parent: if at < replies { parent } else { none },
+  })
+}
 
 // The rails that leave the bottom of a row.
 fn rails_below(row: Row) -> List<Size> {
@@ -55,7 +63,10 @@ fn read_view(layout: Layout, index: Size, opener: Size?, edit readings: List<Rea
         expect link.items == readings.size - start
         expect link.replies == readings[start..].count(reading => reading.parent == parent)
       }
-      :fold(_) => panic("a fold row, though there are no folds")
+      :fold(folded) => {
+        expect parent == folded.item
+        readings.append(hidden_readings(parent, folded.replies, folded.items))
+      }
     }
   }
 
@@ -69,6 +80,32 @@ fn add_branches(case: Case, parent: Size?, edit readings: List<Reading>) {
       add_branches(case, item, edit readings)
     }
   }
+}
+
+// What's left to read of the replies to `parent`, once the folds have hidden some.
+fn add_folded_branches(case: Case, folds: [Fold], parent: Size?, edit readings: List<Reading>) {
+  var replies = 0, hidden_replies = 0, hidden = List<Reading>()
+  for item, each in case.items {
+    if each.parent != parent { continue }
+    replies += 1
+    if folds.any(fold => fold.item == parent and fold.keep < replies) {
+      hidden_replies += 1
+      add_branches(case, item, edit hidden)
+    } else {
+      readings.push(Reading { item, parent })
+      add_folded_branches(case, folds, item, edit readings)
+    }
+  }
+
+  readings.append(hidden_readings(parent, hidden_replies, hidden_replies + hidden.size))
+}
+
+fn check_rebuilds_folded(case: Case, folds: [Fold]) {
+  var seen = List<Reading>(), original = List<Reading>()
+  read_view(case.lay_out_folded(folds), 0, none, edit seen)
+  add_folded_branches(case, folds, none, edit original)
+  expect seen == original
+  expect seen.size == case.items.size
 }
 
 fn check_rebuilds(case: Case) {
@@ -87,3 +124,12 @@ test "a random tree can be rebuilt from its layout" (seed: Int) {
 }
 
 test "a deep tree can be rebuilt from its layout in pixels" { check_rebuilds(threads.deep_case()) }
+
+test "what's shown of a small folded tree can be rebuilt, and the rest is counted" {
+  threads.each_small_folding(check_rebuilds_folded)
+}
+
+test "what's shown of a random folded tree can be rebuilt, and the rest is counted" (seed: Int) {
+  case = threads.random_case(seed)
+  check_rebuilds_folded(case, threads.random_folds(case, seed))
+}

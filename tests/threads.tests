@@ -1,11 +1,15 @@
 // Discussions to try the package on.
-import deepthreads { Item, Layout, Steps }
+import deepthreads { Fold, Item, Layout, Steps }
 import random
 
 pub data Case { items: List<Item>, screen: Size, steps: Steps, near_rows: Size = 2 }
 
 pub fn Case.lay_out(self) -> Layout {
   deepthreads.lay_out(@items, @screen, @steps, @near_rows) catch e { panic("{e}") }
+}
+
+pub fn Case.lay_out_folded(self, folds: [Fold]) -> Layout {
+  deepthreads.lay_out_folded(@items, folds, @screen, @steps, @near_rows) catch e { panic("{e}") }
 }
 
 // Tries every forest of up to five items whose parents come first, with every mix of narrow and
@@ -20,6 +24,34 @@ pub fn each_small_case(check: fn(Case)) {
       }
     }
   }
+}
+
+// Tries the small cases on two of the screens, with every way to hide some of each item's replies.
+pub fn each_small_folding(check: fn(Case, [Fold])) {
+  each_small_case(case => {
+    if case.screen is 3 | 4 {
+      for folds in foldings_of(case.items) { check(case, folds) }
+    }
+  })
+}
+
+fn foldings_of(items: [Item]) -> List<List<Fold>> {
+  var foldings: List<List<Fold>> = [[]]
+  for item in 0..items.size {
+    replies = items.count(other => other.parent == item)
+    foldings += foldings.flat_map(
+      folds => List.filled_by(replies, keep => folds + [Fold { item, keep }])
+    )
+  }
+
+  foldings
+}
+
+// From no folds to about one for every three items. Some are repeated, or keep every reply.
+pub fn random_folds(case: Case, seed: Int) -> List<Fold> {
+  var rng = random.new(~seed)
+  count = rng.below(1 + case.items.size / (3 + rng.below(12)))
+  List.filled_by(count, _ => Fold { item: rng.below(case.items.size), keep: rng.below(4) })
 }
 
 fn with_one_more(items: [Item]) -> List<List<Item>> {
