@@ -29,7 +29,8 @@ pub type NotATree = tree.NotATree
 // `Fold { item, keep }` keeps an item's first `keep` replies, and hides its others.
 pub type Fold = folding.Fold
 
-// `NoSuchItem { item, fold }`: the fold at position `fold` names an item that isn't in the list.
+// `NoSuchItem { item, fold }` says which item isn't in the list, and the position of the fold that
+// names it. That's none if it's the item to reveal.
 pub type NoSuchItem = folding.NoSuchItem
 
 // `views[0]` is the main view, and the rest are continuations. `places` says where each item is,
@@ -177,6 +178,13 @@ pub fn lay_out_folded(
   }
 
   layout
+}
+
+// Returns the same folds in the same order, with each that cuts off `item` raised just far enough
+// to keep the reply that leads to it. The item's own folds stay as they are.
+pub fn reveal_item(items: [Item], folds: [Fold], item: Size) -> List<Fold>
+    fails NotATree | NoSuchItem {
+  folding.raised_to_show(items, Tree.new(items), folds, item)
 }
 
 // A layout whose `places` are in the order of the nodes, and not yet of the items. For the proofs,

@@ -1,4 +1,4 @@
-// Decides which items a reader's folds hide.
+// Decides which items a reader's folds hide, and how far they have to open to show one.
 
 import ./tree { Item, Tree }
 
@@ -6,11 +6,17 @@ import ./tree { Item, Tree }
 // are hidden, with all that's below them.
 pub data Fold { item: Size, keep: Size }
 
-// An `item` that isn't in the list. `fold` is the position of the fold that names it.
-pub data NoSuchItem { item: Size, fold: Size }
+// An `item` that isn't in the list. `fold` is the position of the fold that names it, or none if
+// it's the item to reveal.
+pub data NoSuchItem { item: Size, fold: Size? }
 
 NoSuchItem is Shown {
-  fn text(self) -> Text { "fold {@fold} names item {@item}, which isn't in the list" }
+  fn text(self) -> Text {
+    match @fold {
+      some(fold) => "fold {fold} names item {@item}, which isn't in the list"
+      none => "item {@item} isn't in the list"
+    }
+  }
 }
 
 fn check_folds(items: [Item], folds: [Fold]) fails NoSuchItem {
@@ -50,4 +56,21 @@ pub fn hidden_nodes(items: [Item], thread: Tree, folds: [Fold]) -> List<Bool> fa
   }
 
   is_hidden
+}
+
+// Raises each fold on an ancestor of `item` as far as it takes to keep the reply that leads there.
+pub fn raised_to_show(items: [Item], thread: Tree, folds: [Fold], item: Size) -> List<Fold>
+    fails NoSuchItem {
+  check_folds(items, folds)
+  if item >= items.size { fail NoSuchItem { item, fold: none } }
+
+  ranks = ranks_of(items)
+  var needed = List<Size>.filled(items.size, 0)
+  var at = thread.positions[item]
+  while thread.nodes[at].parent is some(parent) {
+    needed[thread.nodes[parent].item] = ranks[thread.nodes[at].item] + 1
+    at = parent
+  }
+
+  folds.map(fold => Fold { ..fold, keep: max(fold.keep, needed[fold.item]) })
 }

@@ -1,4 +1,4 @@
-// Worked examples of folding.
+// Worked examples of folding and revealing.
 import deepthreads {
   Content, Continuation, Fold, Folded, Item, Layout, NoSuchItem, Place, Rails, Row,
 }
@@ -131,4 +131,48 @@ test "a fold on an item that isn't in the list is refused" {
 test "a broken tree is refused, even where it's hidden, and before a bad fold" {
   items = thread([none, a, a, a, b, c, 9])
   expect deepthreads.lay_out_folded(items, [keeps(each(a, 7), 0)], 30) fails :missing_parent(6)
+}
+
+fn revealed(folds: [Fold], item: Size) -> List<Fold> {
+  deepthreads.reveal_item(thread(), folds, item)
+}
+
+test "revealing an item raises just the folds that cut it off" {
+  closed = [keeps(a, 0), keeps(b, 0), keeps(c, 0)]
+  opened = revealed(closed, f)
+  expect opened == [keeps(a, 2), keeps(b, 0), keeps(c, 1)]
+
+  layout = folded(opened)
+  expect contents(layout) == [
+    [
+      :item(a),
+      :item(b),
+      fold_row(b, 1, 1),
+      :item(c),
+      :item(f),
+      fold_row(c, 1, 1),
+      fold_row(a, 1, 1),
+    ],
+  ]
+
+  expect insets(layout) == [[0, 3, 3, 3, 6, 3, 0]]
+  expect revealed(opened, f) == opened
+  expect revealed(closed, c) == [keeps(a, 2), keeps(b, 0), keeps(c, 0)]
+  expect revealed(closed, a) == closed
+}
+
+test "each of an item's folds is raised if it has to be, and none is lowered" {
+  expect revealed([keeps(a, 1), keeps(c, 1 << 56), keeps(a, 3), keeps(a, 0)], g)
+    == [keeps(a, 2), keeps(c, 1 << 56), keeps(a, 3), keeps(a, 2)]
+}
+
+test "revealing refuses a broken tree, then a bad fold, then an item that isn't in the list" {
+  broken = thread([none, a, a, a, b, c, 9])
+  expect deepthreads.reveal_item(broken, [keeps(each(a, 7), 0)], each(b, 7)) fails :missing_parent(
+    6
+  )
+  expect deepthreads.reveal_item(thread([none, 2, 1]), [], each(a, b)) fails :circular(1)
+  expect revealed([keeps(8, 0)], each(f, 7)) fails NoSuchItem { item: 8, fold: 0 }
+  expect revealed([keeps(a, 0)], 7) fails NoSuchItem { item: 7, fold: none }
+  expect "{NoSuchItem { item: 7, fold: none }}" == "item 7 isn't in the list"
 }
