@@ -1,4 +1,4 @@
-import deepthreads { Item }
+import deepthreads { Fold, Item }
 
 test "the rail carries on through a link, to the reply that follows it" {
   items = [
@@ -10,6 +10,12 @@ test "the rail carries on through a link, to the reply that follows it" {
   rows = deepthreads.lay_out(items, 12).views[0].rows
   expect draw_row(rows[1], "a link that wraps") == ["├ a link", "│ that wraps"]
   expect draw_row(rows[2], "a reply") == ["└──● a reply"]
+}
+
+test "the rail ends at a fold row, so that it doesn't look like an only reply" {
+  items = [none, some(0), some(1), some(0)].map(parent => Item { parent, min_width: 5 })
+  rows = deepthreads.lay_out_folded(items, [Fold { item: 1, keep: 0 }], 12).views[0].rows
+  expect draw_row(rows[2], "1 more reply") == ["│  └ 1 more", "│    reply"]
 }
 
 test "a comment with no words still has its marker, for its replies to hang from" {

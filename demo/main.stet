@@ -1,5 +1,6 @@
-// Prints a discussion at the width that's given as an argument, or else at 40 columns.
-import deepthreads { Row }
+// Prints a discussion at the width that's given as an argument, or else at 40 columns: first
+// whole, and then with some replies folded away.
+import deepthreads { Fold, Row }
 import ./drawing
 
 data Comment { id: Int, answers: Int?, author: Text, text: Text }
@@ -31,6 +32,14 @@ const discussion: List<Comment> = [
   comment(18, 16, "ivy", "Rye."),
 ]
 
+// A fold names a comment by its position. These hide all the replies to "How old is the starter?",
+// all but the first to "It's overproofed.", and all to "Those come from the shaping."
+const reader_folds: List<Fold> = [
+  Fold { item: 1, keep: 0 },
+  Fold { item: 4, keep: 1 },
+  Fold { item: 8, keep: 0 },
+]
+
 fn label(comments: [Comment], items: [deepthreads.Item], row: Row) -> Text {
   match row.content {
     :item(item) => {
@@ -42,14 +51,14 @@ fn label(comments: [Comment], items: [deepthreads.Item], row: Row) -> Text {
       }
     }
     :continuation(link) => "» {link.items} more, see view {link.view}"
-    :fold(folded) => "+ {folded.items} more"
+    :fold(folded) => "+ {folded.items} hidden"
   }
 }
 
-fn draw(comments: [Comment], width: Size) -> List<Text> {
+fn draw(comments: [Comment], width: Size, folds: [Fold] = []) -> List<Text> {
   items = deepthreads.items_of(comments, each => each.id, each => each.answers, _ => min_width)
   var lines = List<Text>()
-  for index, view in deepthreads.lay_out(items, width).views {
+  for index, view in deepthreads.lay_out_folded(items, folds, width).views {
     if view.opened_from is some(link) {
       lines.push("")
       lines.append(drawing.wrap("View {index}, from view {link.view}", width))
@@ -82,5 +91,8 @@ fn main() -> u8 {
   }
 
   for line in draw(discussion, width) { Console.print(line) }
+  Console.print("")
+  for line in drawing.wrap("The same thread, folded", width) { Console.print(line) }
+  for line in draw(discussion, width, reader_folds) { Console.print(line) }
   0
 }

@@ -31,7 +31,7 @@ fn draw(rows: [Row], edit rng: random.Rng) -> List<Text> {
   }))
 }
 
-// Where a comment's bullet is on the screen, or the corner that a link starts with.
+// Where a comment's bullet is on the screen, or the corner that a link or a fold row starts with.
 data Marker { line: Size, column: Size }
 
 fn find_markers(picture: [List<Char>]) -> List<Marker> {
@@ -73,7 +73,12 @@ fn parent_row(case: Case, layout: Layout, view: Size, row: Row) -> Size? {
 test "each row is drawn once, and its rail leads to its parent" (seed: Int) {
   var rng = random.new(seed)
   case = drawable(threads.random_case(seed), 1)
-  layout = case.lay_out()
+  layout = if each(false, true) {
+    case.lay_out_folded(threads.random_folds(case, seed))
+  } else {
+    case.lay_out()
+  }
+
   for index, view in layout.views {
     picture = draw(view.rows, edit rng).map(line => line.char_list())
     markers = find_markers(picture)
