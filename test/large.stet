@@ -1,6 +1,6 @@
 // Lays out a million items in each of several shapes, checks that all have room, and prints
-// what each shape took.
-import deepthreads { Item }
+// what each shape took. Then it folds every item, and reveals the last one.
+import deepthreads { Fold, Item, Layout }
 import random
 
 const count = 1_000_000
@@ -17,6 +17,31 @@ fn parent_in(shape: Shape, item: Size, edit rng: random.Rng) -> Size {
     :binary => (item - 1) / 2
     :scattered => rng.below(item)
   }
+}
+
+// How many items are shown, or counted by a fold row.
+fn accounted_for(layout: Layout) -> Int {
+  layout.views.sum(view => view.rows.sum(row => match row.content {
+    :item(_) => 1
+    :continuation(_) => 0
+    :fold(folded) => folded.items
+  }))
+}
+
+// Returns whether folding lost nothing, and the last item was shown once it had been revealed.
+fn fold_and_reveal(items: [Item], keep: Size) -> Bool {
+  folds = List.filled_by(count, item => Fold { item, keep })
+  start = Clock.monotonic()
+  raised = deepthreads.reveal_item(items, folds, count - 1)
+  middle = Clock.monotonic()
+  layout = deepthreads.lay_out_folded(items, raised, screen)
+  end = Clock.monotonic()
+  Console.print("  keep={keep} reveal_ms={(middle - start).ms()} fold_ms={(end - middle).ms()}")
+
+  place = layout.places[count - 1]
+  layout.views[place.view].rows[place.row].content == :item(count - 1)
+    and accounted_for(layout) == count
+    and accounted_for(deepthreads.lay_out_folded(items, folds, screen)) == count
 }
 
 fn main() -> u8 {
@@ -36,6 +61,10 @@ fn main() -> u8 {
     )
     Console.print("{shape.name} items={shown} views={layout.views.size} ms={elapsed.ms()}")
     if shown != count { return 1 }
+
+    for keep in [0, 1, count] {
+      if not fold_and_reveal(items, keep) { return 1 }
+    }
   }
 
   0
