@@ -11,6 +11,7 @@ part proofs/room
 part proofs/siblings
 part proofs/views
 part proofs/rails
+part proofs/folds
 
 import ./folding
 import ./indent { Indent }
@@ -157,12 +158,44 @@ pub fn lay_out_folded(
   steps: Steps = Steps {},
   near_rows: Size = 8,
 ) -> Layout fails NotATree | NoSuchItem {
+  claim terminates
+  claim never panics
+  claim if fails NotATree(problem) { tree.is_at_fault(items, problem) }
+  claim if fails NoSuchItem(problem) { folding.names_no_item(items, folds, problem) }
+  claim if succeeds { folding.name_items(items, folds) }
+  claim if succeeds { hides_what_is_cut_off(items, folds, result) }
+  claim if succeeds { shows_or_counts_each_item_once(items, result) }
+  claim if succeeds { hidden_items_are_behind_fold_rows(items, result) }
+  claim if succeeds { fold_rows_count_hidden_replies(items, result) }
+  claim if succeeds { fold_rows_end_their_rails(result.views) }
+  claim if succeeds { replies_follow_parents(items, result) }
+  claim if succeeds { gives_each_item_room(items, result, width) }
+  claim if succeeds { rows_end_at_edge(result.views, width) }
+  claim if succeeds { links_each_view_once(result.views) }
+  claim if succeeds { links_have_right_counts(result.views) }
+  claim if succeeds { consecutive_replies_move_together(items, result) }
+  claim if succeeds { are_numbered_in_reading_order(result.views) }
+  claim if succeeds { rails_lead_to_parents(items, result) }
+  claim if succeeds { rails_are_drawn(items, result) }
+  claim if succeeds { rails_join_up(result.views) }
+  claim if succeeds { no_reply_looks_like_parents_sibling(items, result) }
+  claim if succeeds { keeps_order_of_siblings(items, result) }
+  claim if succeeds { links_to_distant_parents(items, result, near_rows) }
+
+  // These rules are about the whole tree. `nothing_jumps` carries its insets over to a folded one.
+  claim if succeeds and folds.is_empty() { indents_only_at_forks(items, result, steps) }
+  claim if succeeds and folds.is_empty() { siblings_line_up(items, result) }
+  claim if succeeds and folds.is_empty() { takes_widest_steps(items, result, width, steps) }
+  claim if succeeds and folds.is_empty() {
+    moves_only_what_cannot_fit(items, result, width, steps.narrow)
+  }
+
   thread = Tree.new(items)
   is_hidden = folding.hidden_nodes(items, thread, folds)
   indents = indent.indent(thread.nodes, width, steps)
   by_node = place_nodes(thread.nodes, indents, is_hidden, width, near_rows)
   places = thread.positions.map(at => by_node.places[at])
-  spec draft = draft_of(thread.nodes, indents, by_node)
+  spec draft = draft_of(thread.nodes, indents, is_hidden, by_node)
   layout = Layout { views: take by_node.views, places }
   proof {
     steps_indent_forks(items, thread, draft, width, steps)
@@ -173,8 +206,13 @@ pub fn lay_out_folded(
     views_are_numbered_in_order(draft)
     views_are_joined_up(draft)
     joined_rails_are_drawn(items, layout)
-    steps_are_widest(items, thread, draft, layout, width, steps)
-    moves_are_needed(items, thread, draft, layout, width, steps.narrow)
+    fold_rows_count_their_items(items, thread, draft, layout)
+    if folds.is_empty() {
+      prove draft.hides_nothing()
+      insets_follow_steps(items, thread, draft, layout, width, steps)
+      steps_are_widest(items, thread, draft, layout, width, steps)
+      moves_are_needed(items, thread, draft, layout, width, steps.narrow)
+    }
   }
 
   layout
@@ -184,6 +222,16 @@ pub fn lay_out_folded(
 // to keep the reply that leads to it. The item's own folds stay as they are.
 pub fn reveal_item(items: [Item], folds: [Fold], item: Size) -> List<Fold>
     fails NotATree | NoSuchItem {
+  claim terminates
+  claim never panics
+  claim if fails NotATree(problem) { tree.is_at_fault(items, problem) }
+  claim if fails NoSuchItem(problem) {
+    folding.names_no_item(items, folds, problem) or folding.is_missing(items, item, problem)
+  }
+
+  claim if succeeds { folding.name_items(items, folds) and item < items.size }
+  claim if succeeds { folding.are_raised_just_enough(items, folds, item, result) }
+
   folding.raised_to_show(items, Tree.new(items), folds, item)
 }
 
@@ -198,23 +246,25 @@ fn place_nodes(
   screen: Size,
   near_rows: Size,
 ) -> Placed {
-  proved require can_place(nodes, indents, screen)
-  claim draft_of(nodes, indents, result).is_complete()
-  claim draft_of(nodes, indents, result).nodes_link_back(near_rows)
-  claim draft_of(nodes, indents, result).rows_have_rails()
-  claim draft_of(nodes, indents, result).views_start_in_order()
+  proved require can_place(nodes, indents, is_hidden, screen)
+  claim draft_of(nodes, indents, is_hidden, result).is_complete()
+  claim draft_of(nodes, indents, is_hidden, result).nodes_link_back(near_rows)
+  claim draft_of(nodes, indents, is_hidden, result).rows_have_rails()
+  claim draft_of(nodes, indents, is_hidden, result).views_start_in_order()
   claim rows_end_at_edge(result.views, screen)
 
   var views: List<View> = [View { rows: [], opened_from: none }]
   var places = List<Place>()
   spec var owners: List<List<Size>> = [[]]
   for at, node in nodes {
-    spec draft = Draft { nodes, indents, views, places, owners }
+    spec draft = Draft { nodes, indents, is_hidden, views, places, owners }
 
     invariant places.size == at and rows_end_at_edge(views, screen)
     invariant draft.nodes_have_rows(), draft.nodes_are_joined(), draft.nodes_link_back(near_rows)
     invariant draft.owners_are_in_order(), draft.rows_have_owners(), draft.nodes_own_rows()
-    invariant draft.views_start_with_runs(), draft.links_describe_runs(), draft.rows_have_rails()
+    invariant draft.views_start_with_runs(), draft.links_describe_runs()
+    invariant draft.fold_rows_describe_rest()
+    invariant draft.rows_have_rails()
     invariant draft.views_start_in_order()  // A view is added when its first node comes up.
 
     if is_hidden[at] and node.parent is some(parent) {
@@ -290,10 +340,15 @@ fn link_row(
   parent_row: Row,
   view: Size,
 ) -> Row {
-  proved require first < nodes.size and indents.size == nodes.size
+  proved require first < nodes.size and indents.size == nodes.size and is_hidden.size == nodes.size
   proved require tree.is_in_reading_order(nodes) and tree.has_exact_branches(nodes)
-  proved require nodes[first].parent is not none and indents[first].is_moved
-  claim describes_run(nodes, indents, first, result)
+  proved require nodes[first].parent is not none and is_moved(indents, is_hidden, first)
+  claim describes_run(nodes, indents, is_hidden, first, result)
+  claim result == row_on_rail(
+    result.content,
+    parent_row,
+    tree.parent_of(nodes, first + items_in(result)) == tree.parent_of(nodes, first),
+  )
 
   var last = first, replies = 1
   while tree.next_sibling(nodes, nodes[last]) is some(next)
@@ -302,8 +357,8 @@ fn link_row(
     decreases nodes.size - last
     invariant first <= last < nodes.size
       and nodes[last].parent == nodes[first].parent
-      and indents[last].is_moved
-    invariant are_in_run(nodes, indents, first, nodes[last].end)
+      and is_moved(indents, is_hidden, last)
+    invariant are_in_run(nodes, indents, is_hidden, first, nodes[last].end)
     invariant replies == siblings_before(nodes, first, last + 1)
 
     proof no_siblings_between(nodes, first, last + 1, next)
@@ -318,12 +373,24 @@ fn link_row(
 
 // The row that stands in for the node `first`, and for all that follows it in its parent's branch.
 fn fold_row(nodes: [Node], first: Size, parent: Size, parent_row: Row) -> Row {
+  proved require first < nodes.size and nodes[first].parent == parent
+  proved require tree.is_in_reading_order(nodes) and tree.has_exact_branches(nodes)
+  claim describes_rest(nodes, first, result)
+  claim result == row_on_rail(result.content, parent_row, false)
+
   var last = first, replies = 1
   while tree.next_sibling(nodes, nodes[last]) is some(next) {
+    decreases nodes.size - last
+    invariant first <= last < nodes.size and nodes[last].parent == parent
+    invariant replies == siblings_before(nodes, first, last + 1)
+
+    proof no_siblings_between(nodes, first, last + 1, next)
     last = next
     replies += 1
   }
 
+  prove nodes[last].end == nodes[parent].end
+  proof no_siblings_between(nodes, first, last + 1, nodes[last].end)
   folded = Folded { item: nodes[parent].item, replies, items: nodes[parent].end - first }
   row_on_rail(:fold(folded), parent_row, false)
 }

@@ -1,6 +1,8 @@
 // Decides which items a reader's folds hide, and how far they have to open to show one.
 
-import ./tree { Item, Tree }
+part proofs/folding
+
+import ./tree { Item, Node, Tree }
 
 // Keeps the first `keep` replies to the item at a position in the caller's list. Its other replies
 // are hidden, with all that's below them.
@@ -20,6 +22,9 @@ NoSuchItem is Shown {
 }
 
 fn check_folds(items: [Item], folds: [Fold]) fails NoSuchItem {
+  claim if succeeds { name_items(items, folds) }
+  claim if fails problem { names_no_item(items, folds, problem) }
+
   if folds.find_where(fold => fold.item >= items.size) is some(at) {
     fail NoSuchItem { item: folds[at].item, fold: at }
   }
@@ -27,9 +32,28 @@ fn check_folds(items: [Item], folds: [Fold]) fails NoSuchItem {
 
 // For each reply, how many of its siblings are listed before it.
 fn ranks_of(items: [Item]) -> List<Size> {
+  proved require every item in items {
+    if item.parent is some(parent) { parent < items.size }
+  }
+
+  claim result.size == items.size
+  claim every at, item in items {
+    if item.parent is not none { result[at] == rank_of(items, at) and result[at] < items.size }
+  }
+
   var replies = List<Size>.filled(items.size, 0)
   var ranks = List<Size>.filled(items.size, 0)
   for at, item in items {
+    invariant every parent, count in replies {
+      count == replies_before(items, parent, at) and count <= at
+    }
+
+    invariant every done in 0..at {
+      if items[done].parent is not none {
+        ranks[done] == rank_of(items, done) and ranks[done] < items.size
+      }
+    }
+
     if item.parent is some(parent) {
       ranks[at] = replies[parent]
       replies[parent] += 1
@@ -41,26 +65,57 @@ fn ranks_of(items: [Item]) -> List<Size> {
 
 // For each node of the items' tree, whether the folds hide it.
 pub fn hidden_nodes(items: [Item], thread: Tree, folds: [Fold]) -> List<Bool> fails NoSuchItem {
+  proved require tree.is_tree_of(items, thread) and tree.keeps_sibling_order(thread.nodes)
+  claim if fails problem { names_no_item(items, folds, problem) }
+  claim if succeeds {
+    name_items(items, folds) and hides_to_end_of_branch(thread.nodes, result)
+  }
+
+  claim if succeeds {
+    every at, node in thread.nodes { result[at] == hides(items, folds, node.item) }
+  }
+
   check_folds(items, folds)
-  var is_hidden = List.filled(items.size, false)
+  var is_hidden = List.filled(thread.nodes.size, false)
   if folds.is_empty() { return is_hidden }
 
   var kept = List<Size>.filled(items.size, items.size)
-  for fold in folds { kept[fold.item] = min(kept[fold.item], fold.keep) }
+  for at, fold in folds {
+    invariant every done in 0..at { kept[folds[done].item] <= folds[done].keep }
+    invariant every item, keep in kept {
+      keep == items.size or any each in folds { each.item == item and each.keep == keep }
+    }
+
+    kept[fold.item] = min(kept[fold.item], fold.keep)
+  }
 
   ranks = ranks_of(items)
   for at, node in thread.nodes {
+    invariant every other, each in is_hidden {
+      each == (other < at and hides(items, folds, thread.nodes[other].item))
+    }
+
+    proof hiding_is_inherited(items, thread, folds, at)
     if node.parent is some(parent) {
       is_hidden[at] = is_hidden[parent] or ranks[node.item] >= kept[thread.nodes[parent].item]
     }
   }
 
+  proof folds_hide_to_end_of_branch(items, thread, folds, is_hidden)
   is_hidden
 }
 
 // Raises each fold on an ancestor of `item` as far as it takes to keep the reply that leads there.
 pub fn raised_to_show(items: [Item], thread: Tree, folds: [Fold], item: Size) -> List<Fold>
     fails NoSuchItem {
+  proved require tree.is_tree_of(items, thread)
+  claim if fails problem {
+    names_no_item(items, folds, problem) or is_missing(items, item, problem)
+  }
+
+  claim if succeeds { name_items(items, folds) and item < items.size }
+  claim if succeeds { are_raised_just_enough(items, folds, item, result) }
+
   check_folds(items, folds)
   if item >= items.size { fail NoSuchItem { item, fold: none } }
 
@@ -68,9 +123,105 @@ pub fn raised_to_show(items: [Item], thread: Tree, folds: [Fold], item: Size) ->
   var needed = List<Size>.filled(items.size, 0)
   var at = thread.positions[item]
   while thread.nodes[at].parent is some(parent) {
+    decreases at
+    invariant at < thread.nodes.size
+    invariant every folded, count in needed { count == 0 or thread.positions[folded] >= at }
+    invariant every folded, count in needed {
+      every keep: Size {
+        cuts_off(items, folded, keep, item)
+          == (keep < count or cuts_off(items, folded, keep, thread.nodes[at].item))
+      }
+    }
+
+    prove every folded in 0..items.size {
+      every keep: Size { cut_is_inherited(items, folded, keep, thread.nodes[at].item) }
+    } by {
+      cuts_are_inherited(items, thread, folded, keep, at)
+    }
+
     needed[thread.nodes[parent].item] = ranks[thread.nodes[at].item] + 1
     at = parent
   }
 
   folds.map(fold => Fold { ..fold, keep: max(fold.keep, needed[fold.item]) })
+}
+
+// The claims above are written in terms of these definitions, which are never compiled.
+
+pub spec fn name_items(items: [Item], folds: [Fold]) -> Bool {
+  every fold in folds { fold.item < items.size }
+}
+
+pub spec fn names_no_item(items: [Item], folds: [Fold], problem: NoSuchItem) -> Bool {
+  problem.item >= items.size
+    and problem.fold is some(at)
+    and at < folds.size
+    and folds[at].item == problem.item
+}
+
+pub spec fn is_missing(items: [Item], item: Int, problem: NoSuchItem) -> Bool {
+  item >= items.size and problem.item == item and problem.fold is none
+}
+
+pub spec fn hides(items: [Item], folds: [Fold], item: Int) -> Bool {
+  any fold in folds { cuts_off(items, fold.item, fold.keep, item) }
+}
+
+// Whether the item, or one of its ancestors, answers `folded` and isn't among its first `keep`
+// replies. In a tree, no item has as many ancestors as there are items.
+pub spec fn cuts_off(items: [Item], folded: Int, keep: Int, item: Int) -> Bool {
+  cuts_within(items, folded, keep, item, items.size)
+}
+
+spec fn cuts_within(items: [Item], folded: Int, keep: Int, item: Int, steps: Int) -> Bool {
+  decreases max(steps, 0)
+
+  if steps <= 0 or not 0 <= item < items.size { return false }
+  parent = items[item].parent else return false
+  (parent == folded and rank_of(items, item) >= keep)
+    or cuts_within(items, folded, keep, parent, steps - 1)
+}
+
+spec fn rank_of(items: [Item], item: Int) -> Int {
+  if 0 <= item < items.size and items[item].parent is some(parent) {
+    replies_before(items, parent, item)
+  } else {
+    0
+  }
+}
+
+spec fn replies_before(items: [Item], parent: Int, end: Int) -> Int {
+  if 0 <= end <= items.size { items[..end].count(item => item.parent == parent) } else { 0 }
+}
+
+// No fold cuts off the item any more, and one that has changed would if it kept a reply fewer.
+pub spec fn are_raised_just_enough(
+  items: [Item],
+  folds: [Fold],
+  item: Int,
+  raised: [Fold],
+) -> Bool {
+  raised.size == folds.size and every at, fold in raised {
+    fold.item == folds[at].item
+      and fold.keep >= folds[at].keep
+      and not cuts_off(items, fold.item, fold.keep, item)
+      and (fold.keep == folds[at].keep or cuts_off(items, fold.item, fold.keep - 1, item))
+  }
+}
+
+// Only replies are hidden, and each hides its own replies and its later siblings.
+pub spec fn hides_to_end_of_branch(nodes: [Node], is_hidden: [Bool]) -> Bool {
+  is_hidden.size == nodes.size
+    and (every at, node in nodes {
+      if node.parent is some(parent) {
+        parent < at and (is_hidden[at] or not is_hidden[parent])
+      } else {
+        not is_hidden[at]
+      }
+    })
+    and every a, one in nodes {
+      every b, other in nodes {
+        if a < b and one.parent == other.parent and is_hidden[a] { is_hidden[b] }
+      }
+    }
 }

@@ -1,4 +1,4 @@
-// What `items_of` and `lay_out` are proved to do. These definitions are never compiled.
+// What the package's functions are proved to do. These definitions are never compiled.
 
 part of deepthreads
 
@@ -50,10 +50,109 @@ pub spec fn shows_each_item_once(items: [Item], layout: Layout) -> Bool {
     }
 }
 
+// Whether an item's place is a fold row, and not a row of its own.
+pub spec fn is_folded_away(layout: Layout, item: Int) -> Bool {
+  row_of(layout, item) is some(row) and row.content is :fold(_)
+}
+
+pub spec fn hides_what_is_cut_off(items: [Item], folds: [Fold], layout: Layout) -> Bool {
+  every item in 0..items.size {
+    is_folded_away(layout, item) == folding.hides(items, folds, item)
+  }
+}
+
+// An item's place is either the only row that shows it, or a fold row. A fold row counts just the
+// items whose place it is.
+pub spec fn shows_or_counts_each_item_once(items: [Item], layout: Layout) -> Bool {
+  layout.places.size == items.size
+    and (every item, place in layout.places {
+      row_at(layout.views, place) is some(row)
+        and (row.content is :fold(_) or (row.content is :item(shown) and shown == item))
+    })
+    and every view_index, view in layout.views {
+      every row_index, row in view.rows {
+        match row.content {
+          :item(item) => has_place(layout, item, view_index, row_index)
+          :continuation(_) => true
+          :fold(folded) => folded.items == items_placed_at(layout, view_index, row_index)
+        }
+      }
+    }
+}
+
+spec fn items_placed_at(layout: Layout, view: Int, row: Int) -> Int {
+  range_list(0, layout.places.size).count(item => has_place(layout, item, view, row))
+}
+
+spec fn has_place(layout: Layout, item: Int, view: Int, row: Int) -> Bool {
+  0 <= item < layout.places.size and is_at(layout.places[item], view, row)
+}
+
+// A hidden item is behind the same row as its parent, or if that's shown, behind its parent's own.
+pub spec fn hidden_items_are_behind_fold_rows(items: [Item], layout: Layout) -> Bool {
+  every at, item in items {
+    if row_of(layout, at) is some(row) and row.content is :fold(folded) {
+      item.parent is some(parent)
+        and parent < layout.places.size
+        and if is_folded_away(layout, parent) {
+          layout.places[at] == layout.places[parent]
+        } else {
+          folded.item == parent
+        }
+    }
+  }
+}
+
+// A fold row is for an item that's shown. It stands for all of that item's hidden replies, and
+// there are some.
+pub spec fn fold_rows_count_hidden_replies(items: [Item], layout: Layout) -> Bool {
+  every view_index, view in layout.views {
+    every row_index, row in view.rows {
+      if row.content is :fold(folded) {
+        counts_hidden_replies(items, layout, folded, view_index, row_index)
+      }
+    }
+  }
+}
+
+spec fn counts_hidden_replies(
+  items: [Item],
+  layout: Layout,
+  folded: Folded,
+  view: Int,
+  row: Int,
+) -> Bool {
+  not is_folded_away(layout, folded.item)
+    and folded.replies > 0
+    and folded.replies
+      == range_list(0, items.size).count(item => is_hidden_reply(items, layout, item, folded.item))
+    and every item in 0..items.size {
+      if is_hidden_reply(items, layout, item, folded.item) { has_place(layout, item, view, row) }
+    }
+}
+
+spec fn is_hidden_reply(items: [Item], layout: Layout, item: Int, parent: Int) -> Bool {
+  0 <= item < items.size and items[item].parent == parent and is_folded_away(layout, item)
+}
+
+// A fold row sits on the rail that it hangs from, which ends there. It has no back link.
+pub spec fn fold_rows_end_their_rails(views: [View]) -> Bool {
+  every view in views {
+    every row in view.rows {
+      if row.content is :fold(_) {
+        row.rails.incoming == row.inset and not row.rails.has_outgoing and row.back_link is none
+      }
+    }
+  }
+}
+
+// In the rules below, a hidden reply to an item that's shown goes by its fold row, which is its
+// place. So they also say where that row is, and which rail leads to it.
+
 // A reply is lower in its parent's view, or else in a later view.
 pub spec fn replies_follow_parents(items: [Item], layout: Layout) -> Bool {
   every at, item in items {
-    if item.parent is some(parent) {
+    if item.parent is some(parent) and not is_folded_away(layout, parent) {
       layout.places.get(parent) is some(above)
         and layout.places.get(at) is some(below)
         and (above.view < below.view or (above.view == below.view and above.row < below.row))
@@ -64,11 +163,12 @@ pub spec fn replies_follow_parents(items: [Item], layout: Layout) -> Bool {
 // An item has its minimum width, and room for its marker, or else the whole screen.
 pub spec fn gives_each_item_room(items: [Item], layout: Layout, screen: Int) -> Bool {
   every at, item in items {
-    row_of(layout, at) is some(row) and row.width >= min(max(item.min_width, 1), screen)
+    row_of(layout, at) is some(row)
+      and (row.content is :fold(_) or row.width >= min(max(item.min_width, 1), screen))
   }
 }
 
-// This covers the rows of links, as well as of items.
+// This covers the rows of links and folds, as well as of items.
 pub spec fn rows_end_at_edge(views: [View], screen: Int) -> Bool {
   every view in views {
     every row in view.rows { row.inset + row.width == screen }
@@ -96,7 +196,8 @@ pub spec fn links_each_view_once(views: [View]) -> Bool {
     }
 }
 
-// A link counts the replies that head its view, and all the items there and in further views.
+// A link counts the replies that head its view, and all the items there and in further views,
+// whether they're shown or counted by a fold row.
 pub spec fn links_have_right_counts(views: [View]) -> Bool {
   every view in views {
     every row in view.rows {
@@ -165,6 +266,7 @@ pub spec fn rails_lead_to_parents(items: [Item], layout: Layout) -> Bool {
       and row_at(layout.views, place) is some(row)
       and match item.parent {
         none => place.view == 0 and row.rails.incoming is none
+        some(parent) if is_folded_away(layout, parent) => row.content is :fold(_)
         some(parent) => layout.places.get(parent) is some(above)
           and if row.rails.incoming is none {
             place.view > 0
@@ -180,7 +282,7 @@ pub spec fn rails_lead_to_parents(items: [Item], layout: Layout) -> Bool {
 // A rail is drawn all the way from a parent's marker to each of its replies, or to their links.
 pub spec fn rails_are_drawn(items: [Item], layout: Layout) -> Bool {
   every at, item in items {
-    if item.parent is some(parent) {
+    if item.parent is some(parent) and not is_folded_away(layout, parent) {
       layout.places.get(parent) is some(top)
         and layout.places.get(at) is some(place)
         and stand_in_for(layout.views, place) is some(foot)
@@ -258,7 +360,7 @@ spec fn are_left_of(rails: [Size], inset: Int) -> Bool {
 // both branch off at the same inset. A reply and its parent never do.
 pub spec fn no_reply_looks_like_parents_sibling(items: [Item], layout: Layout) -> Bool {
   every at, item in items {
-    if item.parent is some(parent) {
+    if item.parent is some(parent) and not is_folded_away(layout, parent) {
       layout.places.get(parent) is some(top)
         and layout.places.get(at) is some(place)
         and row_at(layout.views, top) is some(above)
@@ -277,7 +379,9 @@ spec fn look_like_siblings(upper: Row, lower: Row) -> Bool {
 pub spec fn keeps_order_of_siblings(items: [Item], layout: Layout) -> Bool {
   every a, one in items {
     every b, other in items {
-      if a < b and one.parent == other.parent { is_read_before(layout, a, b) }
+      if a < b and one.parent == other.parent and not is_folded_away(layout, a) {
+        is_read_before(layout, a, b)
+      }
     }
   }
 }
@@ -446,6 +550,7 @@ pub spec fn links_to_distant_parents(items: [Item], layout: Layout, near_rows: I
       and row_at(layout.views, place) is some(row)
       and match item.parent {
         none => row.back_link is none
+        some(_) if row.content is :fold(_) => row.back_link is none
         some(parent) => layout.places.get(parent) is some(above)
           and has_right_back_link(row, place, above, near_rows)
       }

@@ -6,19 +6,28 @@ part of deepthreads
 spec data Draft {
   nodes: List<Node>,
   indents: List<Indent>,
+  is_hidden: List<Bool>,
   views: List<View>,
   places: List<Place>,
   owners: List<List<Size>>,
 }
 
-spec fn draft_of(nodes: [Node], indents: [Indent], placed: Placed) -> Draft {
-  Draft { nodes, indents, views: placed.views, places: placed.places, owners: placed.owners }
+spec fn draft_of(nodes: [Node], indents: [Indent], is_hidden: [Bool], placed: Placed) -> Draft {
+  Draft {
+    nodes,
+    indents,
+    is_hidden,
+    views: placed.views,
+    places: placed.places,
+    owners: placed.owners,
+  }
 }
 
-spec fn can_place(nodes: [Node], indents: [Indent], screen: Int) -> Bool {
+spec fn can_place(nodes: [Node], indents: [Indent], is_hidden: [Bool], screen: Int) -> Bool {
   indents.size == nodes.size
     and tree.is_in_reading_order(nodes)
     and tree.has_exact_branches(nodes)
+    and folding.hides_to_end_of_branch(nodes, is_hidden)
     and every at, each in indents {
       each.inset <= screen and (nodes[at].parent is not none or not each.is_moved)
     }
@@ -27,6 +36,7 @@ spec fn can_place(nodes: [Node], indents: [Indent], screen: Int) -> Bool {
 spec fn Draft.is_complete(self) -> Bool {
   @places.size == @nodes.size
     and @indents.size == @nodes.size
+    and folding.hides_to_end_of_branch(@nodes, @is_hidden)
     and @nodes_have_rows()
     and @nodes_are_joined()
     and @owners_are_in_order()
@@ -34,14 +44,17 @@ spec fn Draft.is_complete(self) -> Bool {
     and @nodes_own_rows()
     and @views_start_with_runs()
     and @links_describe_runs()
+    and @fold_rows_describe_rest()
 }
 
 spec fn Draft.nodes_have_rows(self) -> Bool {
   @places.size <= @nodes.size and @places.size <= @indents.size and every at, place in @places {
     row_at(@views, place) is some(row)
-      and row.content is :item(item)
-      and item == @nodes[at].item
-      and row.inset == @indents[at].inset
+      and if @hides(at) {
+        row.content is :fold(_)
+      } else {
+        row.content is :item(item) and item == @nodes[at].item and row.inset == @indents[at].inset
+      }
   }
 }
 
@@ -50,7 +63,15 @@ spec fn Draft.nodes_are_joined(self) -> Bool {
     row_at(@views, place) is some(row) and match @nodes[at].parent {
       none => place.view == 0 and row.rails.incoming is none and not @indents[at].is_moved
       some(parent) => parent < at
-        and if @indents[at].is_moved {
+        and if @hides(parent) {
+          place == @places[parent]
+        } else if @hides(at) {
+          place.view == @places[parent].view
+            and place.row > @places[parent].row
+            and row.rails.incoming == @indents[parent].inset
+            and row.inset == @indents[parent].inset
+            and tree.parent_of(@nodes, @owner_at(place.view, place.row)) == parent
+        } else if @indents[at].is_moved {
           place.view > @places[parent].view
             and row.rails.incoming is none
             and opener_of(@views, place.view) is some(link)
@@ -70,7 +91,8 @@ spec fn Draft.nodes_link_back(self, near_rows: Int) -> Bool {
   @places.size <= @nodes.size and every at, place in @places {
     row_at(@views, place) is some(row) and match @nodes[at].parent {
       none => row.back_link is none
-      some(parent) => parent < at and has_right_back_link(row, place, @places[parent], near_rows)
+      some(parent) =>
+        parent < at and (@hides(at) or has_right_back_link(row, place, @places[parent], near_rows))
     }
   }
 }
@@ -91,13 +113,14 @@ spec fn Draft.rows_have_owners(self) -> Bool {
       at = @owner_at(view_index, row_index)
       0 <= at < @places.size and match row.content {
         :item(_) => is_at(@places[at], view_index, row_index)
-        :continuation(link) => starts_run(@nodes, @indents, at)
+        :continuation(link) => starts_run(@nodes, @indents, @is_hidden, at)
           and row.back_link is none
           and link.view == @places[at].view
           and link.view < @views.size
           and @views[link.view].opened_from is some(opener)
           and is_at(opener, view_index, row_index)
-        :fold(_) => is_at(@places[at], view_index, row_index)
+        :fold(_) =>
+          @starts_fold(at) and row.back_link is none and is_at(@places[at], view_index, row_index)
       }
     }
   }
@@ -105,16 +128,18 @@ spec fn Draft.rows_have_owners(self) -> Bool {
 
 spec fn Draft.nodes_own_rows(self) -> Bool {
   @places.size <= @nodes.size and every at, place in @places {
-    @owner_at(place.view, place.row) == at
-      and if starts_run(@nodes, @indents, at) {
+    (@owner_at(place.view, place.row) == at) == (not @hides(at) or @starts_fold(at))
+      and if starts_run(@nodes, @indents, @is_hidden, at) {
         place.row == 0
           and place.view < @views.size
           and @views[place.view].opened_from is some(link)
           and @owner_at(link.view, link.row) == at
-      } else if is_moved(@indents, at) {
+      } else if is_moved(@indents, @is_hidden, at) {
         @nodes[at].previous_sibling is some(sibling)
           and sibling < at
           and @places[sibling].view == place.view
+      } else if @nodes[at].previous_sibling is some(sibling) and @hides(sibling) {
+        sibling < at and @places[sibling] == place
       } else {
         true
       }
@@ -126,7 +151,7 @@ spec fn Draft.views_start_with_runs(self) -> Bool {
     first = @owner_at(view, 0)
     0 <= first < @places.size
       and @places[first].view == view
-      and starts_run(@nodes, @indents, first)
+      and starts_run(@nodes, @indents, @is_hidden, first)
   }
 }
 
@@ -138,7 +163,17 @@ spec fn Draft.links_describe_runs(self) -> Bool {
   every view_index, view in @views {
     every row_index, row in view.rows {
       if row.content is :continuation(_) {
-        describes_run(@nodes, @indents, @owner_at(view_index, row_index), row)
+        describes_run(@nodes, @indents, @is_hidden, @owner_at(view_index, row_index), row)
+      }
+    }
+  }
+}
+
+spec fn Draft.fold_rows_describe_rest(self) -> Bool {
+  every view_index, view in @views {
+    every row_index, row in view.rows {
+      if row.content is :fold(_) {
+        describes_rest(@nodes, @owner_at(view_index, row_index), row)
       }
     }
   }
@@ -179,38 +214,71 @@ spec fn Draft.owner_at(self, view: Int, row: Int) -> Int {
   if 0 <= view < @owners.size and 0 <= row < @owners[view].size { @owners[view][row] } else { -1 }
 }
 
+spec fn Draft.hides(self, at: Int) -> Bool { 0 <= at < @is_hidden.size and @is_hidden[at] }
+
+// Whether a node is the first that's hidden behind a fold row.
+spec fn Draft.starts_fold(self, at: Int) -> Bool {
+  0 <= at < @nodes.size
+    and @hides(at)
+    and not @hides(tree.parent_of(@nodes, at))
+    and not (@nodes[at].previous_sibling is some(sibling) and @hides(sibling))
+}
+
+// Whether a fold row counts the nodes from `first` to the end of its parent's branch.
+spec fn describes_rest(nodes: [Node], first: Int, row: Row) -> Bool {
+  parent = tree.parent_of(nodes, first)
+  0 <= parent < first < nodes.size
+    and row.content is :fold(folded)
+    and folded.item == nodes[parent].item
+    and first < nodes[parent].end
+    and folded.items == nodes[parent].end - first
+    and folded.replies == siblings_before(nodes, first, nodes[parent].end)
+}
+
 // A run is some consecutive siblings that have all moved. They share a view, and a link to it.
-spec fn starts_run(nodes: [Node], indents: [Indent], at: Int) -> Bool {
+spec fn starts_run(nodes: [Node], indents: [Indent], is_hidden: [Bool], at: Int) -> Bool {
   0 <= at < nodes.size
-    and is_moved(indents, at)
-    and not (nodes[at].previous_sibling is some(sibling) and is_moved(indents, sibling))
+    and is_moved(indents, is_hidden, at)
+    and not (nodes[at].previous_sibling is some(sibling) and is_moved(indents, is_hidden, sibling))
 }
 
 // Whether the nodes from `first` to `end` are the rest of a run, with their branches.
-spec fn is_run(nodes: [Node], indents: [Indent], first: Int, end: Int) -> Bool {
+spec fn is_run(nodes: [Node], indents: [Indent], is_hidden: [Bool], first: Int, end: Int) -> Bool {
   0 <= first < end <= nodes.size
     and tree.parent_of(nodes, first) >= 0
-    and are_in_run(nodes, indents, first, end)
+    and are_in_run(nodes, indents, is_hidden, first, end)
     and (tree.parent_of(nodes, end) < tree.parent_of(nodes, first)
       or (tree.parent_of(nodes, end) == tree.parent_of(nodes, first)
-        and not is_moved(indents, end)))
+        and not is_moved(indents, is_hidden, end)))
 }
 
-spec fn are_in_run(nodes: [Node], indents: [Indent], first: Int, end: Int) -> Bool {
+spec fn are_in_run(
+  nodes: [Node],
+  indents: [Indent],
+  is_hidden: [Bool],
+  first: Int,
+  end: Int,
+) -> Bool {
   every at, node in nodes {
     if first < at < end {
       node.parent is some(parent)
         and (parent >= first
           or (parent == tree.parent_of(nodes, first)
-            and is_moved(indents, at)
-            and not starts_run(nodes, indents, at)))
+            and is_moved(indents, is_hidden, at)
+            and not starts_run(nodes, indents, is_hidden, at)))
     }
   }
 }
 
-spec fn describes_run(nodes: [Node], indents: [Indent], first: Int, row: Row) -> Bool {
+spec fn describes_run(
+  nodes: [Node],
+  indents: [Indent],
+  is_hidden: [Bool],
+  first: Int,
+  row: Row,
+) -> Bool {
   row.content is :continuation(link)
-    and is_run(nodes, indents, first, first + link.items)
+    and is_run(nodes, indents, is_hidden, first, first + link.items)
     and link.replies == siblings_before(nodes, first, first + link.items)
 }
 
@@ -232,8 +300,9 @@ proof fn no_siblings_between(nodes: [Node], first: Int, start: Int, end: Int) {
   if end > start { no_siblings_between(nodes, first, start, end - 1) }
 }
 
-spec fn is_moved(indents: [Indent], at: Int) -> Bool {
-  0 <= at < indents.size and indents[at].is_moved
+// A hidden node doesn't move, since its fold row is in the folded item's view.
+spec fn is_moved(indents: [Indent], is_hidden: [Bool], at: Int) -> Bool {
+  0 <= at < indents.size and indents[at].is_moved and at < is_hidden.size and not is_hidden[at]
 }
 
 // Whether `layout` is the finished draft of `items`, with its places put in their order.
@@ -244,4 +313,8 @@ spec fn Draft.is_layout_of(self, items: [Item], thread: Tree, layout: Layout) ->
     and layout.views == @views
     and layout.places.size == items.size
     and every item, at in thread.positions { layout.places[item] == @places[at] }
+}
+
+spec fn Draft.hides_nothing(self) -> Bool {
+  every each in @is_hidden { not each }
 }

@@ -45,6 +45,7 @@ proof fn branch_clears_rail(draft: Draft, fork: Int, end: Int, at: Int) {
   require 0 <= fork < at < end <= nodes.size
     and nodes[fork].is_fork
     and tree.are_below(nodes, fork, end)
+  require folding.hides_to_end_of_branch(nodes, draft.is_hidden) and not draft.hides(at)
 
   claim places[at].view > places[fork].view
     or (places[at].view == places[fork].view and indents[at].inset > indents[fork].inset)
@@ -59,9 +60,9 @@ proof fn branch_clears_rail(draft: Draft, fork: Int, end: Int, at: Int) {
 spec fn Draft.hangs_from_parent(self, at: Int) -> Bool {
   0 <= at < @nodes.size
     and @places.size == @nodes.size
-    and if @nodes[at].parent is some(parent) {
+    and if @nodes[at].parent is some(parent) and not @hides(parent) {
       parent < at
-        and if is_moved(@indents, at) {
+        and if is_moved(@indents, @is_hidden, at) {
           opener_of(@views, @places[at].view) is some(link)
             and hangs_from(@views, link, @places[parent])
         } else {
@@ -80,13 +81,14 @@ proof fn nothing_interrupts_rail(draft: Draft, at: Int) {
 
   claim draft.hangs_from_parent(at)
 
-  if nodes[at].parent is some(parent) {
+  if nodes[at].parent is some(parent) and not draft.hides(parent) {
+    spec last = if draft.hides(at) { draft.owner_at(places[at].view, places[at].row) } else { at }
     prove every other, place in places {
-      if parent < other < at and place.view == places[parent].view {
+      if parent < other < last and not draft.hides(other) and place.view == places[parent].view {
         indents[other].inset > indents[parent].inset
       }
     } by {
-      branch_clears_rail(draft, parent, at, other)
+      branch_clears_rail(draft, parent, last, other)
     }
   }
 }

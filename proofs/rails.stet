@@ -2,7 +2,8 @@
 
 part of deepthreads
 
-// The rails that have to come down to a node's row or link: its parent's, and those that pass that.
+// The rails that have to come down to a node's row, link or fold row: its parent's, and those that
+// pass that.
 spec fn Draft.rails_down_to(self, view: Int, at: Int) -> [Size] {
   parent = tree.parent_of(@nodes, at)
   if 0 <= parent < @indents.size and @view_of(parent) == view {
@@ -24,7 +25,7 @@ proof fn passing_rails_are_clear(draft: Draft, at: Int) {
 proof fn passing_rails_lead_on(draft: Draft, at: Int) {
   spec nodes = draft.nodes
 
-  require draft.is_of_tree() and 0 <= at < nodes.size
+  require draft.is_of_tree() and 0 <= at < nodes.size and not draft.hides(at)
 
   claim rails_passing(nodes, draft.indents, at)
     == draft.rails_down_to(draft.view_of(at), nodes[at].end)
@@ -32,7 +33,7 @@ proof fn passing_rails_lead_on(draft: Draft, at: Int) {
   decreases at
 
   spec (parent, next_parent) = (tree.parent_of(nodes, at), tree.parent_of(nodes, nodes[at].end))
-  if is_moved(draft.indents, at) {
+  if is_moved(draft.indents, draft.is_hidden, at) {
     if next_parent >= 0 { branch_is_no_earlier(draft, next_parent, parent) }
   } else if next_parent < parent {
     // This is the last reply, so its parent's branch ends where its own does.
@@ -77,7 +78,16 @@ proof fn no_rail_leaves_view(draft: Draft, view: Int) {
   claim draft.rails_down_to(view, draft.start_of(view)).size == 0
   claim draft.rails_down_to(view, draft.end_of(view)).size == 0
 
-  if view > 0 { view_is_a_run(draft, view) }
+  if view > 0 {
+    view_is_a_run(draft, view)
+    spec home = tree.parent_of(draft.nodes, draft.start_of(view))
+    spec next_parent = tree.parent_of(draft.nodes, draft.end_of(view))
+    prove draft.view_of(home) < view
+    if next_parent >= 0 {
+      prove next_parent <= home < draft.nodes[next_parent].end
+      branch_is_no_earlier(draft, next_parent, home)
+    }
+  }
 }
 
 proof fn view_is_joined_up(draft: Draft, view: Int) {
@@ -119,6 +129,7 @@ proof fn views_are_joined_up(draft: Draft) {
 // Going up from `foot`, each row that the rail enters has it come from the row above.
 proof fn rail_leaves_row(views: [View], foot: Place, top: Place, index: Int) {
   require links_each_view_once(views) and rails_join_up(views) and hangs_from(views, foot, top)
+  require fold_rows_end_their_rails(views)
   require top.row <= index < foot.row
 
   spec rows = views[foot.view].rows
@@ -131,6 +142,7 @@ proof fn rail_leaves_row(views: [View], foot: Place, top: Place, index: Int) {
 
 proof fn rail_is_drawn(views: [View], foot: Place, top: Place) {
   require links_each_view_once(views) and rails_join_up(views) and hangs_from(views, foot, top)
+  require fold_rows_end_their_rails(views)
   claim is_drawn_between(views, top, foot)
 
   spec rows = views[foot.view].rows
@@ -144,16 +156,21 @@ proof fn rail_is_drawn(views: [View], foot: Place, top: Place) {
 
 proof fn joined_rails_are_drawn(items: [Item], layout: Layout) {
   require links_each_view_once(layout.views)
+    and fold_rows_end_their_rails(layout.views)
     and rails_join_up(layout.views)
     and rails_lead_to_parents(items, layout)
   claim rails_are_drawn(items, layout)
 
   prove every at, item in items {
-    if item.parent is some(parent) and stand_in_for(layout.views, layout.places[at]) is some(foot) {
+    if item.parent is some(parent)
+        and not is_folded_away(layout, parent)
+        and stand_in_for(layout.views, layout.places[at]) is some(foot) {
       is_drawn_between(layout.views, layout.places[parent], foot)
     }
   } by {
-    if item.parent is some(parent) and stand_in_for(layout.views, layout.places[at]) is some(foot) {
+    if item.parent is some(parent)
+        and not is_folded_away(layout, parent)
+        and stand_in_for(layout.views, layout.places[at]) is some(foot) {
       rail_is_drawn(layout.views, foot, layout.places[parent])
     }
   }

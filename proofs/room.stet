@@ -2,6 +2,21 @@
 
 part of deepthreads
 
+proof fn insets_follow_steps(
+  items: [Item],
+  thread: Tree,
+  draft: Draft,
+  layout: Layout,
+  screen: Int,
+  steps: Steps,
+) {
+  require draft.is_layout_of(items, thread, layout) and draft.hides_nothing()
+  require indent.follow_the_rules(draft.nodes, draft.indents, screen, steps)
+  require indent.are_lined_up(draft.nodes, draft.indents)
+  claim indents_only_at_forks(items, layout, steps)
+  claim siblings_line_up(items, layout)
+}
+
 proof fn narrowest_is_least(
   items: [Item],
   thread: Tree,
@@ -11,7 +26,9 @@ proof fn narrowest_is_least(
   narrow: Int,
   at: Int,
 ) {
-  require draft.is_layout_of(items, thread, layout) and 0 <= at < draft.nodes.size
+  require draft.is_layout_of(items, thread, layout)
+    and draft.hides_nothing()
+    and 0 <= at < draft.nodes.size
   require indent.move_only_for_room(draft.nodes, draft.indents, screen, narrow)
   claim narrowest_inset(items, layout.places, draft.nodes[at].item, narrow)
     == indent.least_inset(draft.nodes, at, screen, narrow)
@@ -30,7 +47,7 @@ proof fn moves_are_needed(
   screen: Int,
   narrow: Int,
 ) {
-  require draft.is_layout_of(items, thread, layout)
+  require draft.is_layout_of(items, thread, layout) and draft.hides_nothing()
   require indent.move_only_for_room(draft.nodes, draft.indents, screen, narrow)
   claim moves_only_what_cannot_fit(items, layout, screen, narrow)
 
@@ -55,7 +72,9 @@ proof fn fit_is_room(
 ) {
   spec (nodes, indents) = (draft.nodes, draft.indents)
 
-  require draft.is_layout_of(items, thread, layout) and 0 <= parent < nodes.size
+  require draft.is_layout_of(items, thread, layout)
+    and draft.hides_nothing()
+    and 0 <= parent < nodes.size
   require replies_fit_at(items, layout, nodes[parent].item, inset, screen, narrow)
 
   claim indent.replies_have_room(nodes, indents, screen, narrow, parent, inset)
@@ -100,6 +119,7 @@ proof fn steps_are_widest(
   spec (nodes, indents) = (draft.nodes, draft.indents)
 
   require draft.is_layout_of(items, thread, layout)
+    and draft.hides_nothing()
     and indent.are_widest(nodes, indents, screen, steps)
 
   claim takes_widest_steps(items, layout, screen, steps)

@@ -11,17 +11,18 @@ spec fn Draft.is_of_tree(self) -> Bool {
 proof fn run_shares_view(draft: Draft, at: Int, sibling: Int) {
   spec (nodes, places) = (draft.nodes, draft.places)
 
-  require draft.is_of_tree() and is_moved(draft.indents, at)
+  require draft.is_of_tree() and is_moved(draft.indents, draft.is_hidden, at)
 
   spec first = draft.owner_at(places[at].view, 0)
   claim 0 <= first <= at and nodes[first].parent == nodes[at].parent
   claim if first <= sibling <= at and nodes[sibling].parent == nodes[at].parent {
-    is_moved(draft.indents, sibling) and places[sibling].view == places[at].view
+    is_moved(draft.indents, draft.is_hidden, sibling) and places[sibling].view == places[at].view
   }
 
   decreases at
 
-  if not starts_run(nodes, draft.indents, at) and nodes[at].previous_sibling is some(previous) {
+  if not starts_run(nodes, draft.indents, draft.is_hidden, at)
+      and nodes[at].previous_sibling is some(previous) {
     run_shares_view(draft, previous, sibling)
   }
 }
@@ -33,13 +34,18 @@ proof fn siblings_stay_in_order(items: [Item], thread: Tree, draft: Draft, layou
 
   prove every a, one in items {
     every b, other in items {
-      if a < b and one.parent == other.parent { is_read_before(layout, a, b) }
+      if a < b and one.parent == other.parent and not is_folded_away(layout, a) {
+        is_read_before(layout, a, b)
+      }
     }
   } by {
     spec (earlier, later) = (thread.positions[a], thread.positions[b])
     prove draft.nodes[earlier].parent == draft.nodes[later].parent and earlier < later
-    if is_moved(draft.indents, earlier) { run_shares_view(draft, earlier, earlier) }
-    if is_moved(draft.indents, later) { run_shares_view(draft, later, earlier) }
+    if is_moved(draft.indents, draft.is_hidden, earlier) {
+      run_shares_view(draft, earlier, earlier)
+    }
+
+    if is_moved(draft.indents, draft.is_hidden, later) { run_shares_view(draft, later, earlier) }
   }
 }
 

@@ -3,7 +3,8 @@
 
 part of deepthreads
 
-// A view has the nodes from its start to its end, apart from those behind its links.
+// A view has the nodes from its start to its end, apart from those behind its links and
+// fold rows.
 spec fn Draft.start_of(self, view: Int) -> Int {
   if view == 0 { 0 } else { @owner_at(view, 0) }
 }
@@ -21,10 +22,11 @@ spec fn Draft.view_of(self, at: Int) -> Int {
   if 0 <= at < @places.size { @places[at].view } else { -1 }
 }
 
-// Whether the view has the node's own row, or the link that the node starts.
+// Whether the view has the node's own row, or the link or fold row that the node starts.
 spec fn Draft.has_row_in(self, view: Int, at: Int) -> Bool {
-  @view_of(at) == view
-    or (starts_run(@nodes, @indents, at) and @view_of(tree.parent_of(@nodes, at)) == view)
+  (@view_of(at) == view and (not @hides(at) or @starts_fold(at)))
+    or (starts_run(@nodes, @indents, @is_hidden, at)
+      and @view_of(tree.parent_of(@nodes, at)) == view)
 }
 
 // A continuation view has just the nodes that its link counts.
@@ -32,8 +34,9 @@ proof fn view_is_a_run(draft: Draft, view: Int) {
   require draft.is_of_tree() and 0 < view < draft.views.size
 
   spec start = draft.start_of(view)
-  claim starts_run(draft.nodes, draft.indents, start) and draft.view_of(start) == view
-  claim is_run(draft.nodes, draft.indents, start, draft.end_of(view))
+  claim starts_run(draft.nodes, draft.indents, draft.is_hidden, start)
+    and draft.view_of(start) == view
+  claim is_run(draft.nodes, draft.indents, draft.is_hidden, start, draft.end_of(view))
 }
 
 // A branch is in its top node's view, or in later ones.
@@ -51,7 +54,9 @@ proof fn branch_is_no_earlier(draft: Draft, top: Int, at: Int) {
 proof fn run_is_no_earlier(draft: Draft, first: Int, end: Int, at: Int) {
   spec nodes = draft.nodes
 
-  require draft.is_of_tree() and is_run(nodes, draft.indents, first, end) and first <= at < end
+  require draft.is_of_tree()
+    and is_run(nodes, draft.indents, draft.is_hidden, first, end)
+    and first <= at < end
 
   claim draft.view_of(at) >= draft.view_of(first)
   claim if tree.parent_of(nodes, at) < first { draft.view_of(at) == draft.view_of(first) }
@@ -75,11 +80,11 @@ proof fn node_is_within_view(draft: Draft, at: Int) {
 
   if view > 0 {
     view_is_a_run(draft, view)
-    if not is_moved(draft.indents, at) {
+    if not is_moved(draft.indents, draft.is_hidden, at) {
       node_is_within_view(draft, tree.parent_of(draft.nodes, at))
     } else {
       run_shares_view(draft, at, draft.end_of(view))
-      if not starts_run(draft.nodes, draft.indents, at)
+      if not starts_run(draft.nodes, draft.indents, draft.is_hidden, at)
           and draft.nodes[at].previous_sibling is some(previous) {
         node_is_within_view(draft, previous)
       }
@@ -113,7 +118,7 @@ proof fn row_is_within_view(draft: Draft, view: Int, row: Int) {
   }
 }
 
-// Of the nodes behind a link, only the first has a row in the link's view.
+// Of the nodes behind a link or a fold row, only the first has a row in that view.
 proof fn link_hides_run(draft: Draft, view: Int, row: Int, hidden: Int) {
   require draft.is_of_tree()
     and 0 <= view < draft.views.size
@@ -126,8 +131,40 @@ proof fn link_hides_run(draft: Draft, view: Int, row: Int, hidden: Int) {
   claim not draft.has_row_in(view, hidden)
 
   spec parent = tree.parent_of(draft.nodes, hidden)
-  run_is_no_earlier(draft, first, end, hidden)
-  if parent >= first { run_is_no_earlier(draft, first, end, parent) }
+  if draft.views[view].rows[row].content is :fold(_) {
+    fold_hides_rest(draft, first, hidden)
+  } else {
+    run_is_no_earlier(draft, first, end, hidden)
+    if parent >= first { run_is_no_earlier(draft, first, end, parent) }
+  }
+}
+
+// No row leaves off partway through what a fold row stands for.
+proof fn hidden_node_after_row_starts_fold(draft: Draft, view: Int, row: Int) {
+  require draft.is_of_tree()
+    and 0 <= view < draft.views.size
+    and 0 <= row < draft.views[view].rows.size
+
+  spec next = draft.node_after(view, row)
+
+  require draft.hides(next)
+
+  claim draft.starts_fold(next)
+
+  hidden_node_is_behind_row(draft, next)
+  spec at = draft.owner_at(view, row)
+  spec first = draft.owner_at(draft.places[next].view, draft.places[next].row)
+  prove at < next
+  if first <= at {
+    fold_hides_rest(draft, first, at)
+  } else if first < next {
+    if draft.views[view].rows[row].content is :fold(_) {
+      fold_hides_rest(draft, at, first)
+    } else {
+      prove is_run(draft.nodes, draft.indents, draft.is_hidden, at, next)
+      prove tree.parent_of(draft.nodes, first) >= at
+    }
+  }
 }
 
 proof fn next_node_has_row(draft: Draft, view: Int, row: Int) {
@@ -144,21 +181,29 @@ proof fn next_node_has_row(draft: Draft, view: Int, row: Int) {
   claim draft.has_row_in(view, next)
 
   row_is_within_view(draft, view, row)
+  if draft.hides(next) { hidden_node_after_row_starts_fold(draft, view, row) }
   spec (start, end) = (draft.start_of(view), draft.end_of(view))
   spec (at, parent) = (draft.owner_at(view, row), tree.parent_of(nodes, next))
   if parent < start {
     if view > 0 { run_is_no_earlier(draft, start, end, next) }
   } else {
     // The parent can't be in a later view, since it's above a node that's in this one.
-    spec shown = if draft.view_of(at) == view { at } else { tree.parent_of(nodes, at) }
+    spec shown = if draft.views[view].rows[row].content is :item(_) {
+      at
+    } else {
+      tree.parent_of(nodes, at)
+    }
+
     prove draft.view_of(shown) == view
     prove parent <= shown < nodes[parent].end
     if view > 0 { run_is_no_earlier(draft, start, end, parent) }
     branch_is_no_earlier(draft, parent, shown)
     prove draft.view_of(parent) == view
-    if nodes[next].previous_sibling is some(previous) and is_moved(draft.indents, next) {
+    if nodes[next].previous_sibling is some(previous)
+        and is_moved(draft.indents, draft.is_hidden, next) {
       prove previous <= shown
       branch_is_no_earlier(draft, previous, shown)
+      prove not is_moved(draft.indents, draft.is_hidden, previous)
     }
   }
 }
@@ -211,7 +256,7 @@ proof fn rows_add_up(draft: Draft, view: Int, count: Int) {
     spec at = draft.owner_at(view, count - 1)
     run_is_no_earlier(draft, start, draft.end_of(view), at)
     if rows[count - 1].content is :item(_) {
-      if is_moved(draft.indents, at) { run_shares_view(draft, at, at) }
+      if is_moved(draft.indents, draft.is_hidden, at) { run_shares_view(draft, at, at) }
     } else {
       no_siblings_between(draft.nodes, start, at, next)
     }
