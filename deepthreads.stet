@@ -5,6 +5,7 @@
 pub module
 
 part rules
+part laws
 part proofs/deepthreads
 part proofs/parents
 part proofs/room
@@ -181,6 +182,10 @@ pub fn lay_out_folded(
   claim if succeeds { no_reply_looks_like_parents_sibling(items, result) }
   claim if succeeds { keeps_order_of_siblings(items, result) }
   claim if succeeds { links_to_distant_parents(items, result, near_rows) }
+  claim if succeeds {
+    Tree.new(items) returns thread
+      and rows_follow_indents(thread, indent.indent(thread.nodes, width, steps), result)
+  }
 
   // These rules are about the whole tree. `nothing_jumps` carries its insets over to a folded one.
   claim if succeeds and folds.is_empty() { indents_only_at_forks(items, result, steps) }
@@ -231,6 +236,9 @@ pub fn reveal_item(items: [Item], folds: [Fold], item: Size) -> List<Fold>
 
   claim if succeeds { folding.name_items(items, folds) and item < items.size }
   claim if succeeds { folding.are_raised_just_enough(items, folds, item, result) }
+  claim if succeeds {
+    folding.shows_item_and_hides_no_more(items, folds, item, result)
+  }
 
   folding.raised_to_show(items, Tree.new(items), folds, item)
 }

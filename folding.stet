@@ -115,6 +115,7 @@ pub fn raised_to_show(items: [Item], thread: Tree, folds: [Fold], item: Size) ->
 
   claim if succeeds { name_items(items, folds) and item < items.size }
   claim if succeeds { are_raised_just_enough(items, folds, item, result) }
+  claim if succeeds { shows_item_and_hides_no_more(items, folds, item, result) }
 
   check_folds(items, folds)
   if item >= items.size { fail NoSuchItem { item, fold: none } }
@@ -143,7 +144,9 @@ pub fn raised_to_show(items: [Item], thread: Tree, folds: [Fold], item: Size) ->
     at = parent
   }
 
-  folds.map(fold => Fold { ..fold, keep: max(fold.keep, needed[fold.item]) })
+  raised = folds.map(fold => Fold { ..fold, keep: max(fold.keep, needed[fold.item]) })
+  proof raising_hides_nothing(items, folds, item, raised)
+  raised
 }
 
 // The claims above are written in terms of these definitions, which are never compiled.
@@ -206,6 +209,17 @@ pub spec fn are_raised_just_enough(
       and fold.keep >= folds[at].keep
       and not cuts_off(items, fold.item, fold.keep, item)
       and (fold.keep == folds[at].keep or cuts_off(items, fold.item, fold.keep - 1, item))
+  }
+}
+
+pub spec fn shows_item_and_hides_no_more(
+  items: [Item],
+  folds: [Fold],
+  item: Int,
+  raised: [Fold],
+) -> Bool {
+  not hides(items, raised, item) and every other in 0..items.size {
+    hides(items, folds, other) or not hides(items, raised, other)
   }
 }
 

@@ -103,3 +103,38 @@ proof fn folds_hide_to_end_of_branch(
     later_siblings_rank_higher(items, one.item, other.item)
   }
 }
+
+proof fn keeping_fewer_cuts_more(
+  items: [Item],
+  folded: Int,
+  fewer: Int,
+  keep: Int,
+  item: Int,
+  steps: Int,
+) {
+  require fewer <= keep
+  claim if cuts_within(items, folded, keep, item, steps) {
+    cuts_within(items, folded, fewer, item, steps)
+  }
+
+  decreases max(steps, 0)
+
+  if steps > 0 and 0 <= item < items.size and items[item].parent is some(parent) {
+    keeping_fewer_cuts_more(items, folded, fewer, keep, parent, steps - 1)
+  }
+}
+
+proof fn raising_hides_nothing(items: [Item], folds: [Fold], item: Int, raised: [Fold]) {
+  require are_raised_just_enough(items, folds, item, raised)
+  claim shows_item_and_hides_no_more(items, folds, item, raised)
+
+  prove every other in 0..items.size {
+    every at, fold in raised {
+      if cuts_off(items, fold.item, fold.keep, other) {
+        cuts_off(items, folds[at].item, folds[at].keep, other)
+      }
+    }
+  } by {
+    keeping_fewer_cuts_more(items, fold.item, folds[at].keep, fold.keep, other, items.size)
+  }
+}

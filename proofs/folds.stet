@@ -144,3 +144,22 @@ proof fn fold_rows_count_their_items(items: [Item], thread: Tree, draft: Draft, 
     }
   }
 }
+
+// The inset and rails of each row that shows an item, in terms that leave out the folds.
+spec fn rows_follow_indents(thread: Tree, indents: [Indent], layout: Layout) -> Bool {
+  nodes = thread.nodes
+  indents.size == nodes.size and every item, at in thread.positions {
+    at < nodes.size
+      and if row_of(layout, item) is some(row) and row.content is :item(_) {
+        parent = tree.parent_of(nodes, at)
+        row.inset == indents[at].inset
+          and row.rails.passing == rails_passing(nodes, indents, at)
+          and row.rails.has_outgoing == (nodes[at].end > at + 1)
+          and if 0 <= parent < at and not indents[at].is_moved {
+            row.rails.incoming == indents[parent].inset
+          } else {
+            row.rails.incoming is none
+          }
+      }
+  }
+}

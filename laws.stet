@@ -1,0 +1,46 @@
+// What's proved of several calls together.
+
+part of deepthreads
+
+// An item that's still shown has the same inset, width and rails as with no folds. And folds can't
+// get a tree accepted that would be refused without them.
+pub proof fn nothing_jumps(
+  items: [Item],
+  folds: [Fold],
+  width: Size,
+  steps: Steps,
+  near_rows: Size,
+) {
+  claim if lay_out_folded(items, folds, width, steps, near_rows) returns folded {
+    lay_out(items, width, steps, near_rows) returns whole and every item in 0..items.size {
+      is_folded_away(folded, item) or looks_the_same(folded, whole, item)
+    }
+  }
+}
+
+spec fn looks_the_same(one: Layout, other: Layout, item: Int) -> Bool {
+  row_of(one, item) is some(row)
+    and row_of(other, item) is some(other_row)
+    and row.inset == other_row.inset
+    and row.width == other_row.width
+    and row.rails == other_row.rails
+}
+
+// After an item has been revealed, it's shown, and so is everything that was shown before.
+pub proof fn revealing_hides_nothing(
+  items: [Item],
+  folds: [Fold],
+  item: Size,
+  width: Size,
+  steps: Steps,
+  near_rows: Size,
+) {
+  claim if reveal_item(items, folds, item) returns raised {
+    lay_out_folded(items, folds, width, steps, near_rows) returns earlier
+      and lay_out_folded(items, raised, width, steps, near_rows) returns later
+      and not is_folded_away(later, item)
+      and every other in 0..items.size {
+        is_folded_away(earlier, other) or not is_folded_away(later, other)
+      }
+  }
+}
