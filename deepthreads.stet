@@ -213,7 +213,6 @@ pub fn lay_out_folded(
     joined_rails_are_drawn(items, layout)
     fold_rows_count_their_items(items, thread, draft, layout)
     if folds.is_empty() {
-      prove draft.hides_nothing()
       insets_follow_steps(items, thread, draft, layout, width, steps)
       steps_are_widest(items, thread, draft, layout, width, steps)
       moves_are_needed(items, thread, draft, layout, width, steps.narrow)

@@ -48,12 +48,6 @@ fn ranks_of(items: [Item]) -> List<Size> {
       count == replies_before(items, parent, at) and count <= at
     }
 
-    invariant every done in 0..at {
-      if items[done].parent is not none {
-        ranks[done] == rank_of(items, done) and ranks[done] < items.size
-      }
-    }
-
     if item.parent is some(parent) {
       ranks[at] = replies[parent]
       replies[parent] += 1
@@ -125,7 +119,6 @@ pub fn raised_to_show(items: [Item], thread: Tree, folds: [Fold], item: Size) ->
   var at = thread.positions[item]
   while thread.nodes[at].parent is some(parent) {
     decreases at
-    invariant at < thread.nodes.size
     invariant every folded, count in needed { count == 0 or thread.positions[folded] >= at }
     invariant every folded, count in needed {
       every keep: Size {

@@ -98,8 +98,6 @@ proof fn folds_hide_to_end_of_branch(
       if a < b and one.parent == other.parent and is_hidden[a] { is_hidden[b] }
     }
   } by {
-    hiding_is_inherited(items, thread, folds, a)
-    hiding_is_inherited(items, thread, folds, b)
     later_siblings_rank_higher(items, one.item, other.item)
   }
 }

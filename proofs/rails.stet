@@ -82,11 +82,7 @@ proof fn no_rail_leaves_view(draft: Draft, view: Int) {
     view_is_a_run(draft, view)
     spec home = tree.parent_of(draft.nodes, draft.start_of(view))
     spec next_parent = tree.parent_of(draft.nodes, draft.end_of(view))
-    prove draft.view_of(home) < view
-    if next_parent >= 0 {
-      prove next_parent <= home < draft.nodes[next_parent].end
-      branch_is_no_earlier(draft, next_parent, home)
-    }
+    if next_parent >= 0 { branch_is_no_earlier(draft, next_parent, home) }
   }
 }
 
@@ -146,7 +142,7 @@ proof fn rail_is_drawn(views: [View], foot: Place, top: Place) {
   claim is_drawn_between(views, top, foot)
 
   spec rows = views[foot.view].rows
-  rail_leaves_row(views, foot, top, top.row)
+  rail_leaves_row(views, foot, top, top.row)  // So the top row has an outgoing rail.
   prove every index, row in rows {
     if top.row < index < foot.row { carries(row, rows[top.row].inset) }
   } by {

@@ -162,7 +162,6 @@ proof fn hidden_node_after_row_starts_fold(draft: Draft, view: Int, row: Int) {
       fold_hides_rest(draft, at, first)
     } else {
       prove is_run(draft.nodes, draft.indents, draft.is_hidden, at, next)
-      prove tree.parent_of(draft.nodes, first) >= at
     }
   }
 }
@@ -198,12 +197,10 @@ proof fn next_node_has_row(draft: Draft, view: Int, row: Int) {
     prove parent <= shown < nodes[parent].end
     if view > 0 { run_is_no_earlier(draft, start, end, parent) }
     branch_is_no_earlier(draft, parent, shown)
-    prove draft.view_of(parent) == view
     if nodes[next].previous_sibling is some(previous)
         and is_moved(draft.indents, draft.is_hidden, next) {
       prove previous <= shown
       branch_is_no_earlier(draft, previous, shown)
-      prove not is_moved(draft.indents, draft.is_hidden, previous)
     }
   }
 }
