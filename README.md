@@ -5,8 +5,9 @@ A Stet package that lays out deeply nested discussions on narrow screens. Give i
 - Only forks are indented. An only reply runs straight down from its parent.
 - Steps are wide where there's room, and the deepest ones narrow first.
 - Replies that wouldn't fit even with the narrowest steps move to a continuation view, and a link takes their place.
+- A reader can fold replies away, and nothing else jumps sideways.
 
-This is what `stet run demo/main.stet -- 28` prints:
+This is what `stet run demo/main.stet -- 28` prints, before it shows the same thread folded:
 
 ```text
 ● ada: My sourdough comes
@@ -68,6 +69,7 @@ fn main() {
       label = match row.content {
         :item(at) => comments[at].text
         :continuation(link) => "{link.items} more, see view {link.view}"
+        :fold(folded) => "{folded.items} hidden"
       }
 
       Console.print("view {index}, inset {row.inset}, width {row.width}: {label}")
@@ -87,6 +89,40 @@ view 1, inset 0, width 360: A wide map
 
 `layout.views[0]` is the main view. `layout.places[item]` is the view and row of an item, for scrolling to it, and a continuation view's `opened_from` is the row that links to it.
 
+## Folding
+`lay_out_folded(items, folds, width, steps, near_rows)` also takes a list of folds, in any order. A `Fold { item, keep }` names an item by position, and keeps its first `keep` replies. The other replies are hidden, with all that's below them, and one fold row stands in for them. If an item has several folds, the smallest counts. Steps and moves are decided on the whole tree, so always pass all of the items.
+
+`reveal_item(items, folds, item)` is for a reader who follows a notification. It returns the same folds in the same order, with each that cuts off the item raised just far enough to show it.
+
+```stet
+import local/deepthreads { Fold, Item }
+
+fn show(items: [Item], folds: [Fold]) {
+  rows = deepthreads.lay_out_folded(items, folds, 30).views[0].rows
+  Console.print(rows.map(row => match row.content {
+    :item(at) => "item {at}"
+    :continuation(link) => "see view {link.view}"
+    :fold(folded) => "{folded.items} more below item {folded.item}"
+  }).join(", "))
+}
+
+fn main() {
+  // Items 1, 2 and 3 answer item 0, and item 4 answers item 2.
+  items = [none, some(0), some(0), some(0), some(2)].map(parent => Item { parent, min_width: 10 })
+  folds = [Fold { item: 0, keep: 1 }]
+  show(items, folds)
+  show(items, deepthreads.reveal_item(items, folds, 4))
+}
+```
+```text
+item 0, item 1, 3 more below item 0
+item 0, item 1, item 2, item 4, 1 more below item 0
+```
+
+A hidden item's place is the fold row that it's behind. Folding can renumber rows and views, so remember where a reader is by an item, and look it up in the new `places`.
+
+Both functions fail with `NotATree` as `lay_out` does, even if the broken part would be hidden. They fail with `NoSuchItem { item, fold }` for an item that isn't in the list. `fold` is the position of the fold that names it, or none if it's the item to reveal.
+
 ## Drawing a row
 Draw the rails: without them, an only reply looks like its parent's sibling. demo/drawing.stet does it for a terminal.
 
@@ -99,6 +135,19 @@ Draw the rails: without them, an only reply looks like its parent's sibling. dem
 | `back_link` | A link to the parent's view and row. It's there if the parent is in another view, or more than `near_rows` rows above, which is 8 by default. |
 
 A link to a continuation view sits on its parent's rail, which may carry on below it to later replies. So draw its marker as a junction, such as `├` or `└`. With a comment's marker, it would look like an only reply, and the next reply would seem to answer it. A link has only its parent's width, so keep its label short, or let it wrap.
+
+A fold row, `:fold(folded)`, says that the last `folded.replies` replies to `folded.item` are hidden, and that they come to `folded.items` with all that's below them. Like a link, it has that item's inset and width, and sits on its rail. The rail ends there, so draw its passing rails as usual, and its marker as a corner, such as `└`, and not as a comment's. It never has a back link. These are two of the demo's:
+
+```text
+├● bo: How old is the
+││ starter?
+│└ + 2 hidden
+├● cy: It's overproofed.
+│├● dee: Underproofed,
+   …
+│└ + 1 hidden
+└● hal (to ada): Try a
+```
 
 ## What's proved
 These hold for every call of `lay_out`, and rules.stet states them exactly.
@@ -120,6 +169,20 @@ These hold for every call of `lay_out`, and rules.stet states them exactly.
 - A reply moves to another view exactly when it wouldn't fit in its parent's, even if every step on the way to it were narrow.
 - An item has a back link exactly when its parent is distant, and it points to the parent's row.
 
+These hold for every call of `lay_out_folded`. rules.stet, folding.stet and laws.stet state them exactly.
+- It finishes without a panic, given the memory. It refuses any broken tree, and any fold that names no item, and nothing else. What it names is at fault.
+- An item is hidden exactly when it, or one of its ancestors, answers a folded item and isn't among the replies that the fold keeps.
+- Folding loses nothing. Every item either has exactly one row of its own, or has a fold row for its place, and each fold row counts just the items whose place it is.
+- A shown item with hidden replies has one fold row, which counts those replies, and is the place of all that's below them. There are no other fold rows.
+- A fold row is in its item's view, after the kept replies. It has that item's inset and width, ends its rail, and has no back link.
+- Nothing jumps. An item that's still shown has the same inset, width and rails as `lay_out` gives it.
+- The rules above about room, order, rails, links, views and back links hold among the rows that are shown, so each shown item's parent can still be recovered. A link's total includes what's hidden below its replies.
+
+These hold for every call of `reveal_item`.
+- It finishes without a panic, given the memory. It refuses a broken tree, a fold that names no item and an item that isn't in the list, and nothing else.
+- It returns folds on the same items, in the same order. None is lowered, and one is only raised if it would cut off the item by keeping a reply fewer.
+- With those folds the item is shown, and so is everything that was shown before.
+
 `items_of` is proved for ids that are Ints or text, with Ints for comments, and any functions to read them that just return an answer, and always the same one. It's the same code for your own types. To have it proved for them, put a claim on your own function that calls it.
 - Each comment gets an item at its own position, with its minimum width, and with the position of the comment that it answers.
 - It refuses comments exactly when an id is repeated or a parent's id is unknown, and names a comment that's at fault. It leaves circles for `lay_out` to refuse.
@@ -128,12 +191,13 @@ The proofs stop at the `Layout`. Drawing it, rails included, is up to you.
 
 ## What's only tested
 - `items_of` is compared with a plain search, on comments that are records.
-- The demo's drawing is tested on random trees, with blank, long and wide texts. Each drawn rail leads to the right parent, and no line runs off the screen or loses a character, if the row has room for the widest one.
+- The demo's drawing is tested on random trees, folded and not, with blank, long and wide texts. Each drawn rail leads to the right parent, and no line runs off the screen or loses a character, if the row has room for the widest one.
+- Which fault is reported, if there are several, is tested by examples.
 - The default steps and `near_rows` are tested by examples.
 
-The proved rules of layout are tested too, by code that's independent of the claims: on every tree of up to five items, at several widths, and on random trees of up to 120.
+The proved rules of layout are tested too, by code that's independent of the claims: on every tree of up to five items, at several widths, and on random trees of up to 120. Folding and revealing are tested on those trees too, with every way to fold the small ones, and folded layouts are compared with a slow model.
 
-No limit on time or memory is proved. test/large.stet lays out a million items in each of five shapes, including a chain a million deep. Each took between 0.1 and 0.4 seconds, and the run peaked at 450 MB. Time and memory grow with the number of rows and the rails beside them, and each row lists its own rails, up to `width / narrow` of them. So mind a wide screen with a tiny step: 100,000 items in nested forks, at a width of 1,920, took 170 MB with a narrow step of 8, and 1 GB with one of 1. Don't pass a huge width to mean "no limit", as memory then grows with the square of the depth.
+No limit on time or memory is proved. test/large.stet lays out a million items in each of five shapes, including a chain a million deep. Each took between 0.1 and 0.5 seconds, with no folds or with one on every item, and revealing an item took under 0.2. The run holds up to three layouts at once, and peaked at 820 MB. Time and memory grow with the number of rows and the rails beside them, and each row lists its own rails, up to `width / narrow` of them. So mind a wide screen with a tiny step: 100,000 items in nested forks, at a width of 1,920, took 170 MB with a narrow step of 8, and 1 GB with one of 1. Don't pass a huge width to mean "no limit", as memory then grows with the square of the depth.
 
 ## What's checked at run time
 `Steps` panics as you make it, unless 1 <= `narrow` <= `wide`.
