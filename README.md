@@ -152,7 +152,7 @@ A fold row, `:fold(folded)`, says that the last `folded.replies` replies to `fol
 ## What's proved
 These hold for every call of `lay_out`, and rules.stet states them exactly.
 - It finishes without a panic, given the memory. It refuses items only if the one that it names has a missing parent, or has ancestors that go round in a circle, and it says which.
-- Every item has exactly one row, and `places` says where.
+- Every item has exactly one row, and `places` says where. There are no fold rows.
 - A reply is lower in its parent's view, or else in a later view.
 - Every row ends at the screen's edge, whether it's an item's or a link's. An item has its minimum width, and at least 1, or the whole screen if that's less.
 - Each continuation view has some rows and just one link, in an earlier view. A link has its parent's inset and width. It counts the replies that head its view, and all the items there and in further views.

@@ -123,6 +123,7 @@ pub fn lay_out(items: [Item], width: Size, steps: Steps = Steps {}, near_rows: S
   claim never panics
   claim if fails problem { tree.is_at_fault(items, problem) }
   claim if succeeds { shows_each_item_once(items, result) }
+  claim if succeeds { has_no_fold_rows(result.views) }
   claim if succeeds { replies_follow_parents(items, result) }
   claim if succeeds { gives_each_item_room(items, result, width) }
   claim if succeeds { rows_end_at_edge(result.views, width) }

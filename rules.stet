@@ -50,6 +50,12 @@ pub spec fn shows_each_item_once(items: [Item], layout: Layout) -> Bool {
     }
 }
 
+pub spec fn has_no_fold_rows(views: [View]) -> Bool {
+  every view in views {
+    every row in view.rows { row.content is not :fold(_) }
+  }
+}
+
 // Whether an item's place is a fold row, and not a row of its own.
 pub spec fn is_folded_away(layout: Layout, item: Int) -> Bool {
   row_of(layout, item) is some(row) and row.content is :fold(_)
