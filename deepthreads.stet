@@ -14,6 +14,7 @@ part proofs/views
 part proofs/rails
 part proofs/folds
 
+import ./clearing
 import ./folding
 import ./indent { Indent }
 import ./tree { Node, Tree }
@@ -34,6 +35,19 @@ pub type Fold = folding.Fold
 // `NoSuchItem { item, fold }` says which item isn't in the list, and the position of the fold that
 // names it. That's none if it's the item to reveal.
 pub type NoSuchItem = folding.NoSuchItem
+
+// `Cleared { items, origins, positions }` is a thread without its deleted comments. `origins` says
+// what each of its items stands for. `positions` says where each of the caller's own items is now,
+// or is none for one that was cleared out.
+pub type Cleared = clearing.Cleared
+
+// `:comment(at)` or `:placeholder(at)`, where `at` is a position in the caller's own list. A
+// placeholder's comment is deleted, so don't show what it said.
+pub type Origin = clearing.Origin
+
+// `BadDeletion { item, deletion }` says which deleted item isn't in the list, and its position
+// among the deletions.
+pub type BadDeletion = clearing.BadDeletion
 
 // `views[0]` is the main view, and the rest are continuations. `places` says where each item is,
 // which for a hidden item is the fold row that it's behind.
@@ -112,6 +126,13 @@ pub fn items_of<Comment, Id: Key>(
   }
 
   items
+}
+
+// Takes out the items at the `deleted` positions, which can be in any order, and keeps the rest in
+// theirs. A deleted item stays as a placeholder if something below it isn't deleted, so that every
+// reply keeps its parent. A placeholder keeps the item's minimum width.
+pub fn clear_deleted(items: [Item], deleted: [Size]) -> Cleared fails NotATree | BadDeletion {
+  clearing.clear(items, Tree.new(items), deleted)
 }
 
 // Lays the items out on a screen that's `width` wide. They can be in any order, and siblings are
