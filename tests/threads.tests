@@ -54,6 +54,23 @@ pub fn random_folds(case: Case, seed: Int) -> List<Fold> {
   List.filled_by(count, _ => Fold { item: rng.below(case.items.size), keep: rng.below(4) })
 }
 
+// Tries the small cases on one of the screens, with every choice of items to delete.
+pub fn each_small_deletion(check: fn(Case, [Size])) {
+  each_small_case(case => {
+    if case.screen == 3 {
+      var choices: List<List<Size>> = [[]]
+      for item in 0..case.items.size { choices += choices.map(deleted => deleted + [item]) }
+      for deleted in choices { check(case, deleted) }
+    }
+  })
+}
+
+// From none of the items to nearly all, in any order. Some are named twice.
+pub fn random_deletions(case: Case, seed: Int) -> List<Size> {
+  var rng = random.new(seed ^ 1)
+  List.filled_by(rng.below(1 + 3 * case.items.size), _ => rng.below(case.items.size))
+}
+
 fn with_one_more(items: [Item]) -> List<List<Item>> {
   var forests = List<List<Item>>()
   for parent in 0..=items.size {

@@ -1,0 +1,71 @@
+// Checks `clear_deleted` against a slow model, and by what a reader finds in the layout.
+import deepthreads { Cleared, Item, Layout, Place, Row }
+import ./threads { Case }
+
+fn clear(items: [Item], deleted: [Size]) -> Cleared {
+  deepthreads.clear_deleted(items, deleted) catch e { panic("{e}") }
+}
+
+// Takes out deleted comments that nothing answers, one at a time, until there are none.
+fn model(items: [Item], deleted: [Size]) -> Cleared {
+  var left = List<Size>.filled_by(items.size, item => item)
+  while left.find_where(
+    item => deleted.has(item) and left.all(other => items[other].parent != item)
+  ) is some(at) {
+    _ = left.remove(at)
+  }
+
+  var cleared = Cleared { items: [], origins: [], positions: [] }
+  for item in 0..items.size { cleared.positions.push(left.find(item)) }
+  for item in left {
+    parent = left.find_where(other => items[item].parent == other)
+    cleared.items.push(Item { parent, min_width: items[item].min_width })
+    cleared.origins.push(if deleted.has(item) { :placeholder(item) } else { :comment(item) })
+  }
+
+  cleared
+}
+
+// Whether the row at `place` shows a comment that isn't deleted, or leads to one.
+fn has_something_to_read(cleared: Cleared, layout: Layout, place: Place) -> Bool {
+  match layout.views[place.view].rows[place.row].content {
+    :item(item) => cleared.origins[item] is :comment(_)
+    :continuation(link) => List
+      .filled_by(layout.views[link.view].rows.size, row => row)
+      .any(row => has_something_to_read(cleared, layout, Place { view: link.view, row }))
+    :fold(_) => List
+      .filled_by(cleared.items.size, item => item)
+      .any(item => layout.places[item] == place and cleared.origins[item] is :comment(_))
+  }
+}
+
+fn check_clearing(case: Case, deleted: [Size], seed: Int) {
+  cleared = clear(case.items, deleted)
+  expect cleared == model(case.items, deleted)
+
+  // A host that only draws the words of a `:comment` shows just those that aren't deleted.
+  remaining = Case { ..case, items: cleared.items }
+  var shown = List.filled(case.items.size, 0)
+  for row in remaining.lay_out().views.flat_map(view => view.rows) {
+    if row.content is :item(item) and cleared.origins[item] is :comment(at) { shown[at] += 1 }
+  }
+
+  expect shown == List.filled_by(case.items.size, item => if deleted.has(item) { 0 } else { 1 })
+
+  // No link or fold row leads to placeholders alone.
+  layout = remaining.lay_out_folded(threads.random_folds(remaining, seed))
+  for view, each in layout.views {
+    for row, Row { content, .. } in each.rows {
+      expect content is :item(_) or has_something_to_read(cleared, layout, Place { view, row })
+    }
+  }
+}
+
+test "any deletions from a small tree match the model, and leave something behind each link" {
+  threads.each_small_deletion((case, deleted) => check_clearing(case, deleted, 0))
+}
+
+test "random deletions from a random tree do too, with folds" (seed: Int) {
+  case = threads.random_case(seed)
+  check_clearing(case, threads.random_deletions(case, seed), seed)
+}
