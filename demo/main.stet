@@ -1,6 +1,6 @@
 // Prints a discussion at the width that's given as an argument, or else at 40 columns: first
-// whole, and then with some replies folded away.
-import deepthreads { Fold, Row }
+// whole, then with some replies folded away, and last with some comments deleted.
+import deepthreads { Cleared, Fold, Origin, Row }
 import ./drawing
 
 data Comment { id: Int, answers: Int?, author: Text, text: Text }
@@ -40,12 +40,26 @@ const reader_folds: List<Fold> = [
   Fold { item: 8, keep: 0 },
 ]
 
-fn label(comments: [Comment], items: [deepthreads.Item], row: Row) -> Text {
+// Deletions are by position too. The first two take "Nine days." and its reply. "I did. It has
+// tunnels." still has replies, so it stays as a placeholder. The last is "Rye."
+const deletions: List<Size> = [2, 3, 7, 17]
+
+const deleted_label = "[deleted]"
+
+fn author_of(comments: [Comment], origin: Origin) -> Text {
+  match origin {
+    :comment(at) => comments[at].author
+    :placeholder(_) => deleted_label
+  }
+}
+
+fn label(comments: [Comment], thread: Cleared, row: Row) -> Text {
   match row.content {
     :item(item) => {
-      Comment { author, text, .. } = comments[item]
-      if row.back_link is not none and items[item].parent is some(parent) {
-        "{author} (to {comments[parent].author}): {text}"
+      :comment(at) = thread.origins[item] else return deleted_label
+      Comment { author, text, .. } = comments[at]
+      if row.back_link is not none and thread.items[item].parent is some(parent) {
+        "{author} (to {author_of(comments, thread.origins[parent])}): {text}"
       } else {
         "{author}: {text}"
       }
@@ -55,17 +69,19 @@ fn label(comments: [Comment], items: [deepthreads.Item], row: Row) -> Text {
   }
 }
 
-fn draw(comments: [Comment], width: Size, folds: [Fold] = []) -> List<Text> {
+fn draw(comments: [Comment], width: Size, folds: [Fold] = [], deleted: [Size] = []) -> List<Text> {
   items = deepthreads.items_of(comments, each => each.id, each => each.answers, _ => min_width)
+  thread = deepthreads.clear_deleted(items, deleted)
+  thread_folds = folds.filter_map(fold => Fold { ..fold, item: try thread.positions[fold.item] })
   var lines = List<Text>()
-  for index, view in deepthreads.lay_out_folded(items, folds, width).views {
+  for index, view in deepthreads.lay_out_folded(thread.items, thread_folds, width).views {
     if view.opened_from is some(link) {
       lines.push("")
       lines.append(drawing.wrap("View {index}, from view {link.view}", width))
     }
 
     for row in view.rows {
-      lines.append(drawing.draw_row(row, label(comments, items, row)))
+      lines.append(drawing.draw_row(row, label(comments, thread, row)))
     }
   }
 
@@ -94,5 +110,8 @@ fn main() -> u8 {
   Console.print("")
   for line in drawing.wrap("The same thread, folded", width) { Console.print(line) }
   for line in draw(discussion, width, reader_folds) { Console.print(line) }
+  Console.print("")
+  for line in drawing.wrap("With four comments deleted", width) { Console.print(line) }
+  for line in draw(discussion, width, deleted: deletions) { Console.print(line) }
   0
 }
