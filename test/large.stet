@@ -1,5 +1,6 @@
 // Lays out a million items in each of several shapes, checks that all have room, and prints
-// what each shape took. Then it folds every item, and reveals the last one.
+// what each shape took. Then it folds every item, and reveals the last one. Last, it clears out
+// deleted items.
 import deepthreads { Fold, Item, Layout }
 import random
 
@@ -44,6 +45,28 @@ fn fold_and_reveal(items: [Item], keep: Size) -> Bool {
     and accounted_for(deepthreads.lay_out_folded(items, folds, screen)) == count
 }
 
+// Deletes every item before `first_kept`. Returns whether the others are all there and can be laid
+// out, and each placeholder has a reply.
+fn clear(items: [Item], first_kept: Size) -> Bool {
+  deleted = List<Size>.filled_by(first_kept, item => item)
+  start = Clock.monotonic()
+  cleared = deepthreads.clear_deleted(items, deleted)
+  elapsed = Clock.monotonic() - start
+  Console.print("  deleted={deleted.size} left={cleared.items.size} clear_ms={elapsed.ms()}")
+
+  var is_answered = List.filled(cleared.items.size, false)
+  for item in cleared.items {
+    if item.parent is some(parent) { is_answered[parent] = true }
+  }
+
+  for at, origin in cleared.origins {
+    if origin is :placeholder(_) and not is_answered[at] { return false }
+  }
+
+  cleared.origins.count(origin => origin is :comment(_)) == count - first_kept
+    and accounted_for(deepthreads.lay_out(cleared.items, screen)) == cleared.items.size
+}
+
 fn main() -> u8 {
   var rng = random.new(1)
   for shape in Shape.all {
@@ -64,6 +87,10 @@ fn main() -> u8 {
 
     for keep in [0, 1, count] {
       if not fold_and_reveal(items, keep) { return 1 }
+    }
+
+    for first_kept in [0, count / 2, count - 1, count] {
+      if not clear(items, first_kept) { return 1 }
     }
   }
 
