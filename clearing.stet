@@ -1,6 +1,8 @@
 // Takes deleted comments out of a thread, and says where the others went.
 
-import ./tree { Item, Tree }
+part proofs/clearing
+
+import ./tree { Item, NotATree, Tree }
 
 // What an item of a cleared thread stands for, by position in the caller's list. A `placeholder` is
 // a deleted comment that's only there for its replies to hang from. It's a case and not a flag, so
@@ -21,11 +23,45 @@ BadDeletion is Shown {
 }
 
 pub fn clear(items: [Item], thread: Tree, deleted: [Size]) -> Cleared fails BadDeletion {
+  proved require tree.is_tree_of(items, thread)
+  claim if fails problem { is_first_bad_deletion(items, deleted, problem) }
+  claim if succeeds {
+    name_items(items, deleted) and positions_go_both_ways(items, result)
+  }
+
+  claim if succeeds { keeps_what_is_not_deleted(items, deleted, result) }
+  claim if succeeds { marks_what_is_deleted(deleted, result) }
+  claim if succeeds {
+    keeps_order(result) and keeps_parents_and_widths(items, result)
+  }
+
+  claim if succeeds {
+    placeholders_lead_to_comments(result) and has_no_fault(result.items)
+  }
+
+  claim if succeeds and deleted.is_empty() { changes_nothing(items, result) }
+
+  proof tree_has_no_fault(items, thread)
   is_deleted = mark_deleted(items, deleted)
-  renumber(items, is_deleted, mark_staying(thread, is_deleted))
+  stays = mark_staying(items, thread, is_deleted)
+  cleared = renumber(items, is_deleted, stays)
+  proof {
+    cleared_has_no_fault(items, thread, cleared)
+    placeholders_are_needed(items, thread, cleared)
+  }
+
+  cleared
 }
 
 fn mark_deleted(items: [Item], deleted: [Size]) -> List<Bool> fails BadDeletion {
+  claim if fails problem { is_first_bad_deletion(items, deleted, problem) }
+  claim if succeeds { name_items(items, deleted) and result.size == items.size }
+  claim if succeeds {
+    every item, each in result {
+      each == any named in deleted { named == item }
+    }
+  }
+
   var is_deleted = List.filled(items.size, false)
   for deletion, item in deleted {
     if item >= items.size { fail BadDeletion { item, deletion } }
@@ -37,16 +73,46 @@ fn mark_deleted(items: [Item], deleted: [Size]) -> List<Bool> fails BadDeletion 
 
 // An item stays if it isn't deleted, or if one of its replies stays. Going backward through the
 // reading order settles all of an item's replies before the item itself.
-fn mark_staying(thread: Tree, is_deleted: [Bool]) -> List<Bool> {
+fn mark_staying(items: [Item], thread: Tree, is_deleted: [Bool]) -> List<Bool> {
+  proved require tree.is_tree_of(items, thread) and is_deleted.size == items.size
+  claim result.size == items.size and parents_stay(items, result)
+  claim every item, each in result {
+    each == (not is_deleted[item] or has_reply_in(items, result, item))
+  }
+
   var stays = is_deleted.map(each => not each)
-  for node in reverse thread.nodes {
-    if stays[node.item] and node.parent is some(parent) { stays[thread.nodes[parent].item] = true }
+  for at, node in reverse thread.nodes {
+    invariant every item, each in stays { each or is_deleted[item] }
+    invariant every item, each in stays {
+      if each and is_deleted[item] { has_reply_in(items, stays, item) }
+    }
+
+    invariant every reply, item in items {
+      if thread.positions[reply] >= at and stays[reply] and item.parent is some(parent) {
+        stays[parent]
+      }
+    }
+
+    if stays[node.item] and items[node.item].parent is some(parent) { stays[parent] = true }
   }
 
   stays
 }
 
 fn renumber(items: [Item], is_deleted: [Bool], stays: [Bool]) -> Cleared {
+  proved require is_deleted.size == items.size and stays.size == items.size
+  proved require parents_stay(items, stays)
+  claim positions_go_both_ways(items, result) and keeps_order(result)
+  claim keeps_parents_and_widths(items, result)
+  claim every at, position in result.positions { (position is not none) == stays[at] }
+  claim every origin in result.origins {
+    (origin is :placeholder(_)) == is_deleted[stands_for(origin)]
+  }
+
+  claim if stays.all(each => each) {
+    every at, position in result.positions { position == at }
+  }
+
   var origins = List<Origin>(), positions = List<Size?>.filled(items.size, none)
   for at in 0..items.size {
     if stays[at] {
@@ -68,4 +134,104 @@ fn position_of(origin: Origin) -> Size {
   match origin {
     :comment(at) | :placeholder(at) => at
   }
+}
+
+// The claims above are written in terms of these definitions, which are never compiled.
+
+pub spec fn has_no_fault(items: [Item]) -> Bool {
+  every problem: NotATree { not tree.is_at_fault(items, problem) }
+}
+
+pub spec fn name_items(items: [Item], deleted: [Size]) -> Bool {
+  every item in deleted { item < items.size }
+}
+
+pub spec fn is_first_bad_deletion(items: [Item], deleted: [Size], problem: BadDeletion) -> Bool {
+  problem.deletion < deleted.size
+    and deleted[problem.deletion] == problem.item
+    and problem.item >= items.size
+    and every earlier in 0..problem.deletion { deleted[earlier] < items.size }
+}
+
+spec fn stands_for(origin: Origin) -> Size {
+  match origin {
+    :comment(at) | :placeholder(at) => at
+  }
+}
+
+// `origins` and `positions` undo each other, so no item is there twice.
+pub spec fn positions_go_both_ways(items: [Item], cleared: Cleared) -> Bool {
+  cleared.origins.size == cleared.items.size
+    and cleared.positions.size == items.size
+    and (every at, origin in cleared.origins {
+      stands_for(origin) < items.size and cleared.positions[stands_for(origin)] == at
+    })
+    and every item, position in cleared.positions {
+      if position is some(at) {
+        at < cleared.origins.size and stands_for(cleared.origins[at]) == item
+      }
+    }
+}
+
+pub spec fn keeps_what_is_not_deleted(items: [Item], deleted: [Size], cleared: Cleared) -> Bool {
+  cleared.positions.size == items.size and every item, position in cleared.positions {
+    (any named in deleted { named == item })
+      or (position is some(at)
+        and cleared.origins.get(at) is some(:comment(own))
+        and own == item
+        and at < cleared.items.size
+        and cleared.items[at].min_width == items[item].min_width)
+  }
+}
+
+// A deleted item is never given as a `:comment`, and no other is given as a `:placeholder`.
+pub spec fn marks_what_is_deleted(deleted: [Size], cleared: Cleared) -> Bool {
+  every origin in cleared.origins {
+    match origin {
+      :comment(item) => not deleted.has(item)
+      :placeholder(item) => deleted.has(item)
+    }
+  }
+}
+
+pub spec fn keeps_order(cleared: Cleared) -> Bool {
+  every a, one in cleared.origins {
+    every b, other in cleared.origins {
+      if a < b { stands_for(one) < stands_for(other) }
+    }
+  }
+}
+
+// Each item that remains has its minimum width, and answers the same item as before.
+pub spec fn keeps_parents_and_widths(items: [Item], cleared: Cleared) -> Bool {
+  cleared.origins.size == cleared.items.size and every at, item in cleared.items {
+    own = stands_for(cleared.origins[at])
+    own < items.size and item.min_width == items[own].min_width and match item.parent {
+      none => items[own].parent is none
+      some(parent) =>
+        parent < cleared.origins.size and items[own].parent == stands_for(cleared.origins[parent])
+    }
+  }
+}
+
+// Somewhere below each placeholder is a comment that isn't deleted.
+pub spec fn placeholders_lead_to_comments(cleared: Cleared) -> Bool {
+  every at in 0..cleared.origins.size { leads_to_comment(cleared, at, cleared.positions.size) }
+}
+
+// Whether the item is a comment, or there's one within `steps` replies below it.
+spec fn leads_to_comment(cleared: Cleared, at: Int, steps: Int) -> Bool {
+  decreases max(steps, 0)
+
+  0 <= at < cleared.origins.size
+    and (cleared.origins[at] is :comment(_)
+      or (steps > 0 and any reply, item in cleared.items {
+        item.parent == at and leads_to_comment(cleared, reply, steps - 1)
+      }))
+}
+
+pub spec fn changes_nothing(items: [Item], cleared: Cleared) -> Bool {
+  cleared.items == items
+    and (every item, position in cleared.positions { position == item })
+    and every at, origin in cleared.origins { origin is :comment(item) and item == at }
 }

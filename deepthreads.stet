@@ -132,7 +132,29 @@ pub fn items_of<Comment, Id: Key>(
 // theirs. A deleted item stays as a placeholder if something below it isn't deleted, so that every
 // reply keeps its parent. A placeholder keeps the item's minimum width.
 pub fn clear_deleted(items: [Item], deleted: [Size]) -> Cleared fails NotATree | BadDeletion {
-  clearing.clear(items, Tree.new(items), deleted)
+  claim terminates
+  claim never panics
+  claim if fails NotATree(problem) { tree.is_at_fault(items, problem) }
+  claim if fails BadDeletion(problem) {
+    clearing.has_no_fault(items) and clearing.is_first_bad_deletion(items, deleted, problem)
+  }
+
+  claim if succeeds {
+    clearing.has_no_fault(items) and clearing.name_items(items, deleted)
+  }
+
+  claim if succeeds { clearing.positions_go_both_ways(items, result) }
+  claim if succeeds { clearing.keeps_what_is_not_deleted(items, deleted, result) }
+  claim if succeeds { clearing.marks_what_is_deleted(deleted, result) }
+  claim if succeeds { clearing.keeps_order(result) }
+  claim if succeeds { clearing.keeps_parents_and_widths(items, result) }
+  claim if succeeds { clearing.placeholders_lead_to_comments(result) }
+  claim if succeeds { clearing.has_no_fault(result.items) }
+  claim if succeeds and deleted.is_empty() { clearing.changes_nothing(items, result) }
+
+  thread = Tree.new(items)
+  proof clearing.tree_has_no_fault(items, thread)
+  clearing.clear(items, thread, deleted)
 }
 
 // Lays the items out on a screen that's `width` wide. They can be in any order, and siblings are

@@ -44,3 +44,20 @@ pub proof fn revealing_hides_nothing(
       }
   }
 }
+
+// A cleared thread is never refused as a broken tree, when it's laid out, folded or revealed.
+pub proof fn cleared_thread_is_accepted(
+  items: [Item],
+  deleted: [Size],
+  folds: [Fold],
+  item: Size,
+  width: Size,
+  steps: Steps,
+  near_rows: Size,
+) {
+  claim if clear_deleted(items, deleted) returns cleared {
+    not (lay_out(cleared.items, width, steps, near_rows) fails _)
+      and not (lay_out_folded(cleared.items, folds, width, steps, near_rows) fails NotATree(_))
+      and not (reveal_item(cleared.items, folds, item) fails NotATree(_))
+  }
+}
