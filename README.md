@@ -6,8 +6,9 @@ A Stet package that lays out deeply nested discussions on narrow screens. Give i
 - Steps are wide where there's room, and the deepest ones narrow first.
 - Replies that wouldn't fit even with the narrowest steps move to a continuation view, and a link takes their place.
 - A reader can fold replies away, and nothing else jumps sideways.
+- Deleted comments can be cleared out, and every reply keeps its parent.
 
-This is what `stet run demo/main.stet -- 28` prints, before it shows the same thread folded:
+This is what `stet run demo/main.stet -- 28` prints, before it shows the same thread folded, and with comments deleted:
 
 ```text
 ● ada: My sourdough comes
@@ -47,7 +48,7 @@ View 1, from view 0
 ```
 
 ## Using it
-Add it to your program with `stet add PATH_TO_THIS_FOLDER local/deepthreads`.
+Add it to your program with `stet add PATH_TO_THIS_FOLDER local/deepthreads`. This first example shows every comment that it's given, so if some may be deleted, start from [the one that clears them](#clearing-deleted-comments).
 
 ```stet
 import local/deepthreads { Steps }
@@ -123,6 +124,73 @@ A hidden item's place is the fold row that it's behind. Folding can renumber row
 
 Both functions fail with `NotATree` as `lay_out` does, even if the broken part would be hidden. They fail with `NoSuchItem { item, fold }` for an item that isn't in the list. `fold` is the position of the fold that names it, or none if it's the item to reveal.
 
+## Clearing deleted comments
+`clear_deleted(items, deleted)` takes all of your items, and the positions of the deleted ones, in any order. Naming one twice changes nothing. What remains keeps its order, in a `Cleared`:
+
+| Field | What it's for |
+|-|-|
+| `items` | The thread to lay out, fold and reveal. Its rows, folds and `places` all go by positions in this list, and not in yours. |
+| `origins[item]` | What to draw for one of those items: `:comment(at)` or `:placeholder(at)`, where `at` is a position in your list. |
+| `positions[at]` | Where your comment is now, to fold, reveal or scroll to it. It's none if the comment was cleared out. |
+
+A deleted comment is cleared out if everything below it is deleted too. It then costs no row, isn't counted, and doesn't make a fork. Otherwise it stays as a **placeholder**, so that its replies don't seem to answer someone else. A placeholder is laid out, counted and folded like any other item, with the minimum width that you gave it, so give a deleted comment the width of your label.
+
+**Only show a comment's words if its origin is `:comment`.** Draw a placeholder with its marker and rails as usual, and a label such as "[deleted]". The same goes wherever else you quote or name a comment, such as the parent in a back link, or on a link or a fold row. A placeholder's `at` is only for remembering a fold or a reader's place.
+
+```stet
+import local/deepthreads { Fold }
+
+data Comment { id: Int, answers: Int?, is_deleted: Bool, text: Text }
+
+// Each fold names one of `comments`, so that it stays put when more of them are deleted.
+fn show(comments: [Comment], folds: [Fold]) {
+  // A deleted comment only needs room for "[deleted]".
+  items = deepthreads.items_of(
+    comments,
+    c => c.id,
+    c => c.answers,
+    c => if c.is_deleted { 11 } else { 24 },
+  )
+  deleted = List<Size>.filled_by(comments.size, at => at).filter(at => comments[at].is_deleted)
+  thread = deepthreads.clear_deleted(items, deleted)
+
+  // A fold on a comment that was cleared out is dropped.
+  thread_folds = folds.filter_map(fold => Fold { ..fold, item: try thread.positions[fold.item] })
+  for view in deepthreads.lay_out_folded(thread.items, thread_folds, 30).views {
+    labels = view.rows.map(row => match row.content {
+      :item(item) => match thread.origins[item] {
+        :comment(at) => comments[at].text
+        :placeholder(_) => "[deleted]"
+      }
+      :continuation(link) => "see view {link.view}"
+      :fold(folded) => "{folded.items} hidden"
+    })
+
+    Console.print(labels.join(" / "))
+  }
+}
+
+fn main() {
+  comments = [
+    Comment { id: 10, answers: none, is_deleted: false, text: "Which route?" },
+    Comment { id: 11, answers: 10, is_deleted: true, text: "Buy my pills." },
+    Comment { id: 12, answers: 10, is_deleted: true, text: "The coast, you fool." },
+    Comment { id: 13, answers: 12, is_deleted: false, text: "Why?" },
+  ]
+
+  show(comments, [])
+  show(comments, [Fold { item: 2, keep: 0 }])
+}
+```
+```text
+Which route? / [deleted] / Why?
+Which route? / [deleted] / 1 hidden
+```
+
+Folds apply to the cleared thread, so one that keeps two replies keeps the first two that remain. Another deletion can change every position, so remember folds by your own comments, as above, and take those that `reveal_item` returns back through `origins`. Then clear your whole list again, with all of its deletions. Don't clear a cleared thread, as its `items` don't say which are placeholders.
+
+It fails with `NotATree` as `lay_out` does, even if the broken part is deleted. Otherwise it fails with `BadDeletion { item, deletion }` for the first deleted item that isn't in the list, where `deletion` is its position in `deleted`.
+
 ## Drawing a row
 Draw the rails: without them, an only reply looks like its parent's sibling. demo/drawing.stet does it for a terminal.
 
@@ -183,21 +251,32 @@ These hold for every call of `reveal_item`.
 - It returns folds on the same items, in the same order. None is lowered, and one is only raised if it would cut off the item by keeping a reply fewer.
 - With those folds the item is shown, and so is everything that was shown before.
 
+These hold for every call of `clear_deleted`. clearing.stet and laws.stet state them exactly.
+- It finishes without a panic, given the memory. It refuses any broken tree, and otherwise the first deletion that names no item, and nothing else. What it names is at fault.
+- Every item that isn't deleted is there exactly once, as a `:comment`, with its minimum width. A deleted item is never a `:comment`.
+- What remains is in its old order. Each item there, placeholders included, has the same parent and minimum width as before.
+- A deleted item stays exactly when something below it isn't deleted.
+- `origins` and `positions` undo each other.
+- The cleared thread is never refused as a broken tree, when it's laid out, folded or revealed. So the rules above hold for it, with placeholders counted as items.
+- With nothing deleted, the items come back as they were, each at its old position.
+
 `items_of` is proved for ids that are Ints or text, with Ints for comments, and any functions to read them that just return an answer, and always the same one. It's the same code for your own types. To have it proved for them, put a claim on your own function that calls it.
 - Each comment gets an item at its own position, with its minimum width, and with the position of the comment that it answers.
 - It refuses comments exactly when an id is repeated or a parent's id is unknown, and names a comment that's at fault. It leaves circles for `lay_out` to refuse.
 
-The proofs stop at the `Layout`. Drawing it, rails included, is up to you.
+The proofs stop at the `Layout`. Drawing it, rails included, is up to you, and so is leaving out a placeholder's words.
 
 ## What's only tested
 - `items_of` is compared with a plain search, on comments that are records.
 - The demo's drawing is tested on random trees, folded and not, with blank, long and wide texts. Each drawn rail leads to the right parent, and no line runs off the screen or loses a character, if the row has room for the widest one.
-- Which fault is reported, if there are several, is tested by examples.
+- The demo's drawing of a cleared thread doesn't depend on who wrote a deleted comment, or what it said. That's tested with random deletions.
+- Behind each link and fold row of a cleared thread is a comment that isn't deleted.
+- Which fault is reported, if there are several, is tested by examples, apart from what's proved of clearing.
 - The default steps and `near_rows` are tested by examples.
 
-The proved rules of layout are tested too, by code that's independent of the claims: on every tree of up to five items, at several widths, and on random trees of up to 120. Folding and revealing are tested on those trees too, with every way to fold the small ones, and folded layouts are compared with a slow model.
+The proved rules of layout are tested too, by code that's independent of the claims: on every tree of up to five items, at several widths, and on random trees of up to 120. Folding and revealing are tested on those trees too, with every way to fold the small ones, and folded layouts are compared with a slow model. So is clearing, with every choice of deletions from the small trees, and random ones from the others.
 
-No limit on time or memory is proved. test/large.stet lays out a million items in each of five shapes, including a chain a million deep. Each took between 0.1 and 0.5 seconds, with no folds or with one on every item, and revealing an item took under 0.2. The run holds up to three layouts at once, and peaked at 820 MB. Time and memory grow with the number of rows and the rails beside them, and each row lists its own rails, up to `width / narrow` of them. So mind a wide screen with a tiny step: 100,000 items in nested forks, at a width of 1,920, took 170 MB with a narrow step of 8, and 1 GB with one of 1. Don't pass a huge width to mean "no limit", as memory then grows with the square of the depth.
+No limit on time or memory is proved. test/large.stet lays out a million items in each of five shapes, including a chain a million deep. Each took between 0.1 and 0.5 seconds, with no folds or with one on every item, and revealing an item took under 0.2. So did clearing, with none, half, all but one or all of the items deleted. The run holds up to three layouts at once, and peaked at 820 MB. Time and memory grow with the number of rows and the rails beside them, and each row lists its own rails, up to `width / narrow` of them. So mind a wide screen with a tiny step: 100,000 items in nested forks, at a width of 1,920, took 170 MB with a narrow step of 8, and 1 GB with one of 1. Don't pass a huge width to mean "no limit", as memory then grows with the square of the depth.
 
 ## What's checked at run time
 `Steps` panics as you make it, unless 1 <= `narrow` <= `wide`.

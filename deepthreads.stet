@@ -76,7 +76,7 @@ pub data Rails {
 }
 
 // A row shows the item at a position in the caller's list, or stands in for replies that have moved
-// or are hidden.
+// or are hidden. In a cleared thread, look the position up in its `origins`.
 pub type Content = item(Size) | continuation(Continuation) | fold(Folded)
 
 // Some consecutive `replies` to one item have moved to `view`. With all that's below them, shown
@@ -88,7 +88,7 @@ pub data Continuation { view: Size, replies: Size, items: Size }
 pub data Folded { item: Size, replies: Size, items: Size }
 
 // Makes an item for each of the caller's own comments, which name their parents by id. The items
-// are in the same order, so a row's item is also a position in `comments`.
+// are in the same order, so a row's item is also a position in `comments`, unless they're cleared.
 pub fn items_of<Comment, Id: Key>(
   comments: [Comment],
   id_of: fn(Comment) -> Id,
