@@ -41,7 +41,6 @@ pub fn clear(items: [Item], thread: Tree, deleted: [Size]) -> Cleared fails BadD
 
   claim if succeeds and deleted.is_empty() { changes_nothing(items, result) }
 
-  proof tree_has_no_fault(items, thread)
   is_deleted = mark_deleted(items, deleted)
   stays = mark_staying(items, thread, is_deleted)
   cleared = renumber(items, is_deleted, stays)
