@@ -36,7 +36,4 @@
 - A link covers only kept replies. A view with nothing left to show goes, and the others are numbered without gaps.
 - Revealing a comment raises each fold that cuts it off just far enough to keep the reply that leads to it, and leaves the others, its own included, as they are.
 - A broken tree is refused first, even if the broken part would be hidden. Then comes the first fold that names no comment, and last a comment to reveal that isn't in the list.
-- A deleted comment is cleared out if everything below it is deleted too. It then has no position, costs no row, and isn't counted by a link or a fold row. Naming it twice changes nothing.
-- A placeholder is an item like any other: it has a position and a row, is counted by links and fold rows, can make a fork, can be folded or revealed, and is one of the replies that a fold keeps.
-- Folds name positions in the cleared thread, and keep the first replies that remain.
-- Clearing refuses a broken tree first, even if the broken part is deleted, and then the first deletion that names no comment.
+- A placeholder can make a fork, and counts as one of the replies that a fold keeps.
