@@ -233,22 +233,22 @@ These hold for every call of `lay_out`, and rules.stet states them exactly.
 - Siblings keep their order, and so do top-level items, if you read each continuation view where its link is. With the parents, that gives back the whole tree.
 - In its parent's view, an only reply keeps the parent's inset, and a reply with siblings is indented by between the narrow and the wide step.
 - Siblings that are in one view start at the same inset.
-- A fork takes the wide step, or else the widest at which all that's below it in that view still fits.
+- A fork takes the wide step, or else the widest at which all that's below it in that view would still fit with narrow steps.
 - A reply moves to another view exactly when it wouldn't fit in its parent's, even if every step on the way to it were narrow.
 - An item has a back link exactly when its parent is distant, and it points to the parent's row.
 
 These hold for every call of `lay_out_folded`. rules.stet, folding.stet and laws.stet state them exactly.
 - It finishes without a panic, given the memory. It refuses any broken tree, and any fold that names no item, and nothing else. What it names is at fault.
 - An item is hidden exactly when it, or one of its ancestors, answers a folded item and isn't among the replies that the fold keeps.
-- Folding loses nothing. Every item either has exactly one row of its own, or has a fold row for its place, and each fold row counts just the items whose place it is.
-- A shown item with hidden replies has one fold row, which counts those replies, and is the place of all that's below them. There are no other fold rows.
+- Folding loses nothing. Every item either has exactly one row of its own, or is counted in exactly one fold row. `places` says which row that is.
+- A shown item with hidden replies has one fold row, which stands for those replies and all that's below them, and counts both. There are no other fold rows.
 - A fold row is in its item's view, after the kept replies. It has that item's inset and width, ends its rail, and has no back link.
 - Nothing jumps. An item that's still shown has the same inset, width and rails as `lay_out` gives it.
 - The rules above about room, order, rails, links, views and back links hold among the rows that are shown, so each shown item's parent can still be recovered. A link's total includes what's hidden below its replies.
 
 These hold for every call of `reveal_item`.
 - It finishes without a panic, given the memory. It refuses a broken tree, a fold that names no item and an item that isn't in the list, and nothing else.
-- It returns folds on the same items, in the same order. None is lowered, and one is only raised if it would cut off the item by keeping a reply fewer.
+- It returns folds on the same items, in the same order. None is lowered, and none is raised further than it takes to show the item.
 - With those folds the item is shown, and so is everything that was shown before.
 
 These hold for every call of `clear_deleted`. clearing.stet and laws.stet state them exactly.
@@ -256,13 +256,15 @@ These hold for every call of `clear_deleted`. clearing.stet and laws.stet state 
 - Every item that isn't deleted is there exactly once, as a `:comment`, with its minimum width. A deleted item is never a `:comment`.
 - What remains is in its old order. Each item there, placeholders included, has the same parent and minimum width as before.
 - A deleted item stays exactly when something below it isn't deleted.
-- `origins` and `positions` undo each other.
+- `origins` and `positions` agree: going through one and then the other brings you back to the same item.
 - The cleared thread is never refused as a broken tree, when it's laid out, folded or revealed. So the rules above hold for it, with placeholders counted as items.
 - With nothing deleted, the items come back as they were, each at its old position.
 
-`items_of` is proved for ids that are Ints or text, with Ints for comments, and any functions to read them that just return an answer, and always the same one. It's the same code for your own types. To have it proved for them, put a claim on your own function that calls it.
+These hold for `items_of`, if the functions that you give it change nothing, and always give the same answer for a comment.
 - Each comment gets an item at its own position, with its minimum width, and with the position of the comment that it answers.
 - It refuses comments exactly when an id is repeated or a parent's id is unknown, and names a comment that's at fault. It leaves circles for `lay_out` to refuse.
+
+Those two rules are proved with plain Ints standing in for comments, and ids that are Ints or text. Your own comment type runs the same code, but isn't covered by that proof. To cover it, claim the rule on your own function that calls `items_of`. Only what you claim is proved, and `deepthreads.are_items_for` states the first rule for you.
 
 The proofs stop at the `Layout`. Drawing it, rails included, is up to you, and so is leaving out a placeholder's words.
 
