@@ -61,3 +61,14 @@ pub proof fn cleared_thread_is_accepted(
       and not (reveal_item(cleared.items, folds, item) fails NotATree(_))
   }
 }
+
+// A placeholder is never given as a comment when its thread is cleared again. `items` may be a
+// cleared thread itself, so this holds however often that's done.
+pub proof fn deleted_comments_never_come_back(items: [Item], earlier: [Size], later: [Size]) {
+  claim if clear_deleted(items, earlier) returns first
+      and clear_deleted(first.items, later) returns second {
+    every origin in second.origins {
+      if origin is :comment(at) { first.origins.get(at) is some(:comment(_)) }
+    }
+  }
+}

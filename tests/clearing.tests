@@ -1,5 +1,6 @@
 // Checks `clear_deleted` against a slow model, and by what a reader finds in the layout.
-import deepthreads { Cleared, Item, Layout, Place, Row }
+import deepthreads { Cleared, Item, Layout, Origin, Place, Row }
+import random
 import ./threads { Case }
 
 fn clear(items: [Item], deleted: [Size]) -> Cleared {
@@ -68,4 +69,56 @@ test "any deletions from a small tree match the model, and leave something behin
 test "random deletions from a random tree do too, with folds" (seed: Int) {
   case = threads.random_case(seed)
   check_clearing(case, threads.random_deletions(case, seed), seed)
+}
+
+// An origin in the answer to a later clearing, taken back through the `earlier` answer.
+fn back_through(earlier: Cleared, origin: Origin) -> Origin {
+  match origin {
+    :comment(at) => :comment(position_of(earlier.origins[at]))
+    :placeholder(at) => :placeholder(position_of(earlier.origins[at]))
+  }
+}
+
+fn position_of(origin: Origin) -> Size {
+  match origin {
+    :comment(at) | :placeholder(at) => at
+  }
+}
+
+// Clears each answer again, with the next of `goes`, which name the host's own comments. Taken back
+// to those, every answer has to be what one clearing gives for all of the deletions so far.
+fn check_goes(items: [Item], goes: [List<Size>]) {
+  var so_far = clear(items, []), deleted = List<Size>()
+  for go in goes {
+    next = clear(so_far.items, go.filter_map(item => so_far.positions[item]))
+    so_far = Cleared {
+      items: next.items,
+      origins: next.origins.map(origin => back_through(so_far, origin)),
+      positions: so_far.positions.map(position => next.positions[try position]),
+    }
+
+    deleted.extend(go)
+    expect so_far == model(items, deleted)
+  }
+}
+
+test "clearing a small tree in two goes is like clearing it once" {
+  threads.each_small_deletion((case, deleted) => {
+    for split in 0..=deleted.size {
+      check_goes(case.items, [copy deleted[..split], copy deleted[split..]])
+      check_goes(case.items, [copy deleted[split..], copy deleted[..split]])
+    }
+  })
+}
+
+test "so is clearing a random tree in any number of goes" (seed: Int) {
+  var rng = random.new(seed)
+  case = threads.random_case(seed)
+  var goes = List.filled(2 + rng.below(6), List<Size>())
+  for item in threads.random_deletions(case, seed) {
+    go = rng.below(goes.size)
+    goes[go].push(item)
+  }
+
+  check_goes(case.items, goes)
 }
