@@ -19,6 +19,8 @@
 12. After clearing, every comment that isn't deleted is still there exactly once, with its minimum width.
 13. A host that follows the documentation never shows what a deleted comment said.
 14. Clearing never changes who answered whom, or the order that what remains is listed in.
+15. A deleted comment never comes back as a comment when its thread is cleared again, however often.
+16. Clearing in two goes leaves the same comments and placeholders, in the same order and with the same parents and minimum widths, as clearing once with all of the deletions.
 
 ## Other rules that a user would notice
 - An only reply keeps its parent's inset, which its parent's siblings have too, so it's the rails that tell them apart.

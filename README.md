@@ -187,9 +187,44 @@ Which route? / [deleted] / Why?
 Which route? / [deleted] / 1 hidden
 ```
 
-Folds apply to the cleared thread, so one that keeps two replies keeps the first two that remain. Another deletion can change every position, so remember folds by your own comments, as above, and take those that `reveal_item` returns back through `origins`. Then clear your whole list again, with all of its deletions. Don't clear a cleared thread, as its `items` don't say which are placeholders.
+Folds apply to the cleared thread, so one that keeps two replies keeps the first two that remain. Another deletion can change every position, so remember folds by your own comments, as above, and take those that `reveal_item` returns back through `origins`.
 
 It fails with `NotATree` as `lay_out` does, even if the broken part is deleted. Otherwise it fails with `BadDeletion { item, deletion }` for the first deleted item that isn't in the list, where `deletion` is its position in `deleted`.
+
+### Deleting more
+Either clear your whole list again, with all of its deletions, or clear the `items` that you got back, with just the new ones. Both leave the same thread. A placeholder's item has `is_placeholder` set, so it counts as deleted whether or not you name it again, and it's cleared out once nothing is left below it. To change one of those items, write `Item { ..item, min_width }`, which keeps that mark.
+
+**The deletions and the answer always refer to the list that you gave.** So after two clearings, go back through both answers to reach your own comment, and forward through both `positions` to find where it is now.
+
+```stet
+import local/deepthreads { Cleared, Item }
+
+// The host's own comment that an item of the second answer shows, or none for a placeholder.
+fn comment_at(first: Cleared, second: Cleared, item: Size) -> Size? {
+  :comment(in_first) = second.origins[item] else return none
+  :comment(at) = first.origins[in_first] else return none
+  at
+}
+
+fn main() {
+  // X, B and D answer A, and C answers B.
+  texts = ["A", "X", "B", "C", "D"]
+  items = [none, some(0), some(0), some(2), some(0)].map(parent => Item { parent, min_width: 24 })
+  first = deepthreads.clear_deleted(items, [1, 2])
+
+  // D is deleted later. It's the host's comment 4, which is at 3 in the cleared thread.
+  later = [4].filter_map(at => first.positions[at])
+  second = deepthreads.clear_deleted(first.items, later)
+  for item in 0..second.items.size {
+    Console.print(if comment_at(first, second, item) is some(at) { texts[at] } else { "[deleted]" })
+  }
+}
+```
+```text
+A
+[deleted]
+C
+```
 
 ## Drawing a row
 Draw the rails: without them, an only reply looks like its parent's sibling. demo/drawing.stet does it for a terminal.
@@ -251,7 +286,7 @@ These hold for every call of `reveal_item`.
 - It returns folds on the same items, in the same order. None is lowered, and none is raised further than it takes to show the item.
 - With those folds the item is shown, and so is everything that was shown before.
 
-These hold for every call of `clear_deleted`. clearing.stet and laws.stet state them exactly.
+These hold for every call of `clear_deleted`. clearing.stet and laws.stet state them exactly. An item is deleted if you name it, or if it's already a placeholder.
 - It finishes without a panic, given the memory. It refuses any broken tree, and otherwise the first deletion that names no item, and nothing else. What it names is at fault.
 - Every item that isn't deleted is there exactly once, as a `:comment`, with its minimum width. A deleted item is never a `:comment`.
 - What remains is in its old order. Each item there, placeholders included, has the same parent and minimum width as before.
@@ -259,9 +294,10 @@ These hold for every call of `clear_deleted`. clearing.stet and laws.stet state 
 - `origins` and `positions` agree: going through one and then the other brings you back to the same item.
 - The cleared thread is never refused as a broken tree, when it's laid out, folded or revealed. So the rules above hold for it, with placeholders counted as items.
 - With nothing deleted, the items come back as they were, each at its old position.
+- A placeholder never comes back as a `:comment`, however often its thread is cleared again.
 
 These hold for `items_of`, if the functions that you give it change nothing, and always give the same answer for a comment.
-- Each comment gets an item at its own position, with its minimum width, and with the position of the comment that it answers.
+- Each comment gets an item at its own position, with its minimum width, and with the position of the comment that it answers. None is a placeholder.
 - It refuses comments exactly when an id is repeated or a parent's id is unknown, and names a comment that's at fault. It leaves circles for `lay_out` to refuse.
 
 Those two rules are proved with plain Ints standing in for comments, and ids that are Ints or text. Your own comment type runs the same code, but isn't covered by that proof. To cover it, claim the rule on your own function that calls `items_of`. Only what you claim is proved, and `deepthreads.are_items_for` states the first rule for you.

@@ -30,7 +30,10 @@ pub fn clear(items: [Item], thread: Tree, deleted: [Size]) -> Cleared fails BadD
   }
 
   claim if succeeds { keeps_what_is_not_deleted(items, deleted, result) }
-  claim if succeeds { marks_what_is_deleted(deleted, result) }
+  claim if succeeds {
+    marks_what_is_deleted(items, deleted, result) and items_remember_placeholders(result)
+  }
+
   claim if succeeds {
     keeps_order(result) and keeps_parents_and_widths(items, result)
   }
@@ -39,7 +42,7 @@ pub fn clear(items: [Item], thread: Tree, deleted: [Size]) -> Cleared fails BadD
     placeholders_lead_to_comments(result) and has_no_fault(result.items)
   }
 
-  claim if succeeds and deleted.is_empty() { changes_nothing(items, result) }
+  claim if succeeds and deletes_nothing(items, deleted) { changes_nothing(items, result) }
 
   is_deleted = mark_deleted(items, deleted)
   stays = mark_staying(items, thread, is_deleted)
@@ -56,12 +59,10 @@ fn mark_deleted(items: [Item], deleted: [Size]) -> List<Bool> fails BadDeletion 
   claim if fails problem { is_first_bad_deletion(items, deleted, problem) }
   claim if succeeds { name_items(items, deleted) and result.size == items.size }
   claim if succeeds {
-    every item, each in result {
-      each == any named in deleted { named == item }
-    }
+    every item, each in result { each == counts_as_deleted(items, deleted, item) }
   }
 
-  var is_deleted = List.filled(items.size, false)
+  var is_deleted = items.map(item => item.is_placeholder)
   for deletion, item in deleted {
     if item >= items.size { fail BadDeletion { item, deletion } }
     is_deleted[item] = true
@@ -102,7 +103,7 @@ fn renumber(items: [Item], is_deleted: [Bool], stays: [Bool]) -> Cleared {
   proved require is_deleted.size == items.size and stays.size == items.size
   proved require parents_stay(items, stays)
   claim positions_go_both_ways(items, result) and keeps_order(result)
-  claim keeps_parents_and_widths(items, result)
+  claim keeps_parents_and_widths(items, result) and items_remember_placeholders(result)
   claim every at, position in result.positions { (position is not none) == stays[at] }
   claim every origin in result.origins {
     (origin is :placeholder(_)) == is_deleted[stands_for(origin)]
@@ -123,7 +124,11 @@ fn renumber(items: [Item], is_deleted: [Bool], stays: [Bool]) -> Cleared {
   // A reply may be listed before its parent, so this has to wait for all of the positions.
   remaining = origins.map(origin => {
     item = items[position_of(origin)]
-    Item { ..item, parent: if item.parent is some(parent) { positions[parent] } else { none } }
+    Item {
+      ..item,
+      parent: if item.parent is some(parent) { positions[parent] } else { none },
+      is_placeholder: origin is :placeholder(_),
+    }
   })
 
   Cleared { items: remaining, origins, positions }
@@ -152,6 +157,15 @@ pub spec fn is_first_bad_deletion(items: [Item], deleted: [Size], problem: BadDe
     and every earlier in 0..problem.deletion { deleted[earlier] < items.size }
 }
 
+// An item is deleted if it's named, or if an earlier clearing left it as a placeholder.
+spec fn counts_as_deleted(items: [Item], deleted: [Size], item: Int) -> Bool {
+  0 <= item < items.size and (items[item].is_placeholder or any named in deleted { named == item })
+}
+
+pub spec fn deletes_nothing(items: [Item], deleted: [Size]) -> Bool {
+  deleted.is_empty() and every item in items { not item.is_placeholder }
+}
+
 spec fn stands_for(origin: Origin) -> Size {
   match origin {
     :comment(at) | :placeholder(at) => at
@@ -174,7 +188,7 @@ pub spec fn positions_go_both_ways(items: [Item], cleared: Cleared) -> Bool {
 
 pub spec fn keeps_what_is_not_deleted(items: [Item], deleted: [Size], cleared: Cleared) -> Bool {
   cleared.positions.size == items.size and every item, position in cleared.positions {
-    (any named in deleted { named == item })
+    counts_as_deleted(items, deleted, item)
       or (position is some(at)
         and cleared.origins.get(at) is some(:comment(own))
         and own == item
@@ -184,12 +198,19 @@ pub spec fn keeps_what_is_not_deleted(items: [Item], deleted: [Size], cleared: C
 }
 
 // A deleted item is never given as a `:comment`, and no other is given as a `:placeholder`.
-pub spec fn marks_what_is_deleted(deleted: [Size], cleared: Cleared) -> Bool {
+pub spec fn marks_what_is_deleted(items: [Item], deleted: [Size], cleared: Cleared) -> Bool {
   every origin in cleared.origins {
     match origin {
-      :comment(item) => not deleted.has(item)
-      :placeholder(item) => deleted.has(item)
+      :comment(item) => not counts_as_deleted(items, deleted, item)
+      :placeholder(item) => counts_as_deleted(items, deleted, item)
     }
+  }
+}
+
+// The items say which of them are placeholders, as `origins` does.
+pub spec fn items_remember_placeholders(cleared: Cleared) -> Bool {
+  cleared.origins.size == cleared.items.size and every at, item in cleared.items {
+    item.is_placeholder == (cleared.origins[at] is :placeholder(_))
   }
 }
 

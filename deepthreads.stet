@@ -20,7 +20,7 @@ import ./indent { Indent }
 import ./tree { Node, Tree }
 
 // One comment: `Item { parent, min_width }`. `parent` is the position of the item that it answers,
-// in the same list, or none at the top level.
+// in the same list, or none at the top level. Leave out `is_placeholder`, which clearing sets.
 pub type Item = tree.Item
 
 // How far a fork indents its replies: `Steps { wide, narrow }`, where 1 <= narrow <= wide.
@@ -131,6 +131,9 @@ pub fn items_of<Comment, Id: Key>(
 // Takes out the items at the `deleted` positions, which can be in any order, and keeps the rest in
 // theirs. A deleted item stays as a placeholder if something below it isn't deleted, so that every
 // reply keeps its parent. A placeholder keeps the item's minimum width.
+//
+// The answer's `items` can be cleared again, and their placeholders then count as deleted. The
+// deletions and the answer always go by positions in the list that's given.
 pub fn clear_deleted(items: [Item], deleted: [Size]) -> Cleared fails NotATree | BadDeletion {
   claim terminates
   claim never panics
@@ -145,12 +148,15 @@ pub fn clear_deleted(items: [Item], deleted: [Size]) -> Cleared fails NotATree |
 
   claim if succeeds { clearing.positions_go_both_ways(items, result) }
   claim if succeeds { clearing.keeps_what_is_not_deleted(items, deleted, result) }
-  claim if succeeds { clearing.marks_what_is_deleted(deleted, result) }
+  claim if succeeds { clearing.marks_what_is_deleted(items, deleted, result) }
+  claim if succeeds { clearing.items_remember_placeholders(result) }
   claim if succeeds { clearing.keeps_order(result) }
   claim if succeeds { clearing.keeps_parents_and_widths(items, result) }
   claim if succeeds { clearing.placeholders_lead_to_comments(result) }
   claim if succeeds { clearing.has_no_fault(result.items) }
-  claim if succeeds and deleted.is_empty() { clearing.changes_nothing(items, result) }
+  claim if succeeds and clearing.deletes_nothing(items, deleted) {
+    clearing.changes_nothing(items, result)
+  }
 
   thread = Tree.new(items)
   proof clearing.tree_has_no_fault(items, thread)

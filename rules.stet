@@ -3,7 +3,7 @@
 part of deepthreads
 
 // Each item has the minimum width of the comment at its position, and points to the comment that
-// this one answers.
+// this one answers. None is a placeholder.
 pub spec fn are_items_for<Id: Exact>(
   ids: [Id],
   parent_ids: [Id?],
@@ -11,7 +11,7 @@ pub spec fn are_items_for<Id: Exact>(
   items: [Item],
 ) -> Bool {
   items.size <= parent_ids.size and items.size <= min_widths.size and every at, item in items {
-    item.min_width == min_widths[at] and match item.parent {
+    not item.is_placeholder and item.min_width == min_widths[at] and match item.parent {
       none => parent_ids[at] is none
       some(parent) => parent < ids.size and parent_ids[at] is some(id) and ids[parent] == id
     }

@@ -4,7 +4,9 @@ part proofs/tree
 
 // One comment of a discussion. `parent` is the position of the item that it answers, in the same
 // list, or none at the top level. `min_width` is the least room that it needs, with its marker.
-pub data Item { parent: Size?, min_width: Size }
+// Clearing sets `is_placeholder` on a deleted comment that stays, so that it's still known to be
+// deleted when the thread is cleared again.
+pub data Item { parent: Size?, min_width: Size, is_placeholder: Bool = false }
 
 // Why some items don't make a tree. Each case holds the position of an item that's at fault, or for
 // `circular`, of one that's in the circle or below it.

@@ -141,5 +141,9 @@ test "a placeholder has the minimum width that it was given" {
 test "a reply that's listed before its parent keeps it" {
   cleared = deepthreads.clear_deleted(thread([d, d, none, c]), [a, d])
   expect listed(cleared) == "B, C, (D)"
-  expect cleared.items == thread([2, none, 1])
+  expect cleared.items == [
+    Item { parent: 2, min_width: 10 },
+    Item { parent: none, min_width: 10 },
+    Item { parent: 1, min_width: 10, is_placeholder: true },
+  ]
 }

@@ -20,8 +20,9 @@ fn model(items: [Item], deleted: [Size]) -> Cleared {
   for item in 0..items.size { cleared.positions.push(left.find(item)) }
   for item in left {
     parent = left.find_where(other => items[item].parent == other)
-    cleared.items.push(Item { parent, min_width: items[item].min_width })
-    cleared.origins.push(if deleted.has(item) { :placeholder(item) } else { :comment(item) })
+    is_placeholder = deleted.has(item)
+    cleared.items.push(Item { parent, min_width: items[item].min_width, is_placeholder })
+    cleared.origins.push(if is_placeholder { :placeholder(item) } else { :comment(item) })
   }
 
   cleared
