@@ -292,9 +292,10 @@ These hold for every call of `clear_deleted`. clearing.stet and laws.stet state 
 - What remains is in its old order. Each item there, placeholders included, has the same parent and minimum width as before.
 - A deleted item stays exactly when something below it isn't deleted.
 - `origins` and `positions` agree: going through one and then the other brings you back to the same item.
-- The cleared thread is never refused as a broken tree, when it's laid out, folded or revealed. So the rules above hold for it, with placeholders counted as items.
-- With nothing deleted, the items come back as they were, each at its old position.
+- The cleared thread is never refused as a broken tree, when it's laid out, folded, revealed or cleared again. So the rules above hold for it, with placeholders counted as items.
+- With nothing deleted, the items come back as they were, each at its old position. So do those of a cleared thread with nothing more deleted, and its placeholders are still placeholders.
 - A placeholder never comes back as a `:comment`, however often its thread is cleared again.
+- Clearing in two goes leaves the same comments and placeholders as clearing once with all of the deletions, in the same order and with the same parents and minimum widths.
 
 These hold for `items_of`, if the functions that you give it change nothing, and always give the same answer for a comment.
 - Each comment gets an item at its own position, with its minimum width, and with the position of the comment that it answers. None is a placeholder.
@@ -312,7 +313,7 @@ The proofs stop at the `Layout`. Drawing it, rails included, is up to you, and s
 - Which fault is reported, if there are several, is tested by examples, apart from what's proved of clearing.
 - The default steps and `near_rows` are tested by examples.
 
-The proved rules of layout are tested too, by code that's independent of the claims: on every tree of up to five items, at several widths, and on random trees of up to 120. Folding and revealing are tested on those trees too, with every way to fold the small ones, and folded layouts are compared with a slow model. So is clearing, with every choice of deletions from the small trees, and random ones from the others.
+The proved rules of layout are tested too, by code that's independent of the claims: on every tree of up to five items, at several widths, and on random trees of up to 120. Folding and revealing are tested on those trees too, with every way to fold the small ones, and folded layouts are compared with a slow model. So is clearing, with every choice of deletions from the small trees, and random ones from the others, at once and in several goes.
 
 No limit on time or memory is proved. test/large.stet lays out a million items in each of five shapes, including a chain a million deep. Each took between 0.1 and 0.5 seconds, with no folds or with one on every item, and revealing an item took under 0.2. So did clearing, with none, half, all but one or all of the items deleted. The run holds up to three layouts at once, and peaked at 820 MB. Time and memory grow with the number of rows and the rails beside them, and each row lists its own rails, up to `width / narrow` of them. So mind a wide screen with a tiny step: 100,000 items in nested forks, at a width of 1,920, took 170 MB with a narrow step of 8, and 1 GB with one of 1. Don't pass a huge width to mean "no limit", as memory then grows with the square of the depth.
 

@@ -1,6 +1,7 @@
 // Takes deleted comments out of a thread, and says where the others went.
 
 part proofs/clearing
+part proofs/clearing_again
 
 import ./tree { Item, NotATree, Tree }
 
@@ -254,4 +255,24 @@ pub spec fn changes_nothing(items: [Item], cleared: Cleared) -> Bool {
   cleared.items == items
     and (every item, position in cleared.positions { position == item })
     and every at, origin in cleared.origins { origin is :comment(item) and item == at }
+}
+
+// Where each item that remains was, in the list that was cleared.
+pub spec fn sources(cleared: Cleared) -> [Int] { cleared.origins.map(origin => stands_for(origin)) }
+
+// Where each item that remains after two clearings was, before the first.
+pub spec fn back_through(first: Cleared, second: Cleared) -> [Int] {
+  second.origins.map(origin => source_of(first, stands_for(origin)))
+}
+
+// This is -1 for an item that isn't in the cleared thread.
+spec fn source_of(cleared: Cleared, at: Int) -> Int {
+  if 0 <= at < cleared.origins.size { stands_for(cleared.origins[at]) } else { -1 }
+}
+
+// `all` names just what the two goes do. The `later` deletions are positions in the `first` answer.
+pub spec fn names_both(earlier: [Size], first: Cleared, later: [Size], all: [Size]) -> Bool {
+  every item, position in first.positions {
+    all.has(item) == (earlier.has(item) or (position is some(at) and later.has(at)))
+  }
 }

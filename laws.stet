@@ -45,10 +45,12 @@ pub proof fn revealing_hides_nothing(
   }
 }
 
-// A cleared thread is never refused as a broken tree, when it's laid out, folded or revealed.
+// A cleared thread is never refused as a broken tree, when it's laid out, folded, revealed or
+// cleared again.
 pub proof fn cleared_thread_is_accepted(
   items: [Item],
   deleted: [Size],
+  later: [Size],
   folds: [Fold],
   item: Size,
   width: Size,
@@ -59,6 +61,7 @@ pub proof fn cleared_thread_is_accepted(
     not (lay_out(cleared.items, width, steps, near_rows) fails _)
       and not (lay_out_folded(cleared.items, folds, width, steps, near_rows) fails NotATree(_))
       and not (reveal_item(cleared.items, folds, item) fails NotATree(_))
+      and not (clear_deleted(cleared.items, later) fails NotATree(_))
   }
 }
 
@@ -70,5 +73,37 @@ pub proof fn deleted_comments_never_come_back(items: [Item], earlier: [Size], la
     every origin in second.origins {
       if origin is :comment(at) { first.origins.get(at) is some(:comment(_)) }
     }
+  }
+}
+
+// Clearing in two goes leaves the same items as clearing once with all of the deletions. Going back
+// through both answers, each stands for the same comment.
+pub proof fn two_goes_are_like_one(items: [Item], earlier: [Size], later: [Size], all: [Size]) {
+  claim if clear_deleted(items, earlier) returns first
+      and clear_deleted(first.items, later) returns second
+      and clearing.names_both(earlier, first, later, all)
+      and clear_deleted(items, all) returns at_once {
+    second.items == at_once.items
+      and clearing.back_through(first, second) == clearing.sources(at_once)
+  }
+
+  if clear_deleted(items, earlier) returns first
+      and clear_deleted(first.items, later) returns second
+      and clearing.names_both(earlier, first, later, all)
+      and clear_deleted(items, all) returns at_once {
+    clearing.two_goes_match(items, earlier, later, all, first, second, at_once)
+  }
+}
+
+// With nothing more deleted, a cleared thread comes back as it was, placeholders included.
+pub proof fn clearing_again_changes_nothing(items: [Item], deleted: [Size]) {
+  claim if clear_deleted(items, deleted) returns first {
+    clear_deleted(first.items, []) returns second
+      and second.items == first.items
+      and every item, position in second.positions { position == item }
+  }
+
+  if clear_deleted(items, deleted) returns first and clear_deleted(first.items, []) returns second {
+    clearing.two_goes_match(items, deleted, [], deleted, first, second, first)
   }
 }
