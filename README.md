@@ -315,7 +315,7 @@ The proofs stop at the `Layout`. Drawing it, rails included, is up to you, and s
 
 The proved rules of layout are tested too, by code that's independent of the claims: on every tree of up to five items, at several widths, and on random trees of up to 120. Folding and revealing are tested on those trees too, with every way to fold the small ones, and folded layouts are compared with a slow model. So is clearing, with every choice of deletions from the small trees, and random ones from the others, at once and in several goes.
 
-No limit on time or memory is proved. test/large.stet lays out a million items in each of five shapes, including a chain a million deep. Each took between 0.1 and 0.5 seconds, with no folds or with one on every item, and revealing an item took under 0.2. So did clearing, with none, half, all but one or all of the items deleted. The run holds up to three layouts at once, and peaked at 820 MB. Time and memory grow with the number of rows and the rails beside them, and each row lists its own rails, up to `width / narrow` of them. So mind a wide screen with a tiny step: 100,000 items in nested forks, at a width of 1,920, took 170 MB with a narrow step of 8, and 1 GB with one of 1. Don't pass a huge width to mean "no limit", as memory then grows with the square of the depth.
+No limit on time or memory is proved. test/large.stet lays out a million items in each of five shapes, including a chain a million deep. Each took between 0.1 and 0.5 seconds, with no folds or with one on every item, and revealing an item took under 0.3. So did clearing, with none, half, all but one or all of the items deleted, and clearing a cleared thread. The run holds up to three layouts at once, and peaked at 820 MB. Time and memory grow with the number of rows and the rails beside them, and each row lists its own rails, up to `width / narrow` of them. So mind a wide screen with a tiny step: 100,000 items in nested forks, at a width of 1,920, took 170 MB with a narrow step of 8, and 1 GB with one of 1. Don't pass a huge width to mean "no limit", as memory then grows with the square of the depth.
 
 ## What's checked at run time
 `Steps` panics as you make it, unless 1 <= `narrow` <= `wide`.

@@ -1,6 +1,6 @@
 // Lays out a million items in each of several shapes, checks that all have room, and prints
 // what each shape took. Then it folds every item, and reveals the last one. Last, it clears out
-// deleted items.
+// deleted items, at once and in two goes.
 import deepthreads { Fold, Item, Layout }
 import random
 
@@ -67,6 +67,20 @@ fn clear(items: [Item], first_kept: Size) -> Bool {
     and accounted_for(deepthreads.lay_out(cleared.items, screen)) == cleared.items.size
 }
 
+// Deletes the first half of the items, and then the next quarter from what's left. Returns whether
+// that leaves the same thread as deleting them all at once.
+fn clear_twice(items: [Item]) -> Bool {
+  deleted = List<Size>.filled_by(count / 4 * 3, item => item)
+  first = deepthreads.clear_deleted(items, deleted[..count / 2])
+  later = deleted[count / 2..].filter_map(item => first.positions[item])
+  start = Clock.monotonic()
+  second = deepthreads.clear_deleted(first.items, later)
+  elapsed = Clock.monotonic() - start
+  Console.print("  again={later.size} left={second.items.size} clear_ms={elapsed.ms()}")
+
+  second.items == deepthreads.clear_deleted(items, deleted).items
+}
+
 fn main() -> u8 {
   var rng = random.new(1)
   for shape in Shape.all {
@@ -92,6 +106,8 @@ fn main() -> u8 {
     for first_kept in [0, count / 2, count - 1, count] {
       if not clear(items, first_kept) { return 1 }
     }
+
+    if not clear_twice(items) { return 1 }
   }
 
   0
