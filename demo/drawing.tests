@@ -35,3 +35,23 @@ test "text is wrapped by the columns that it takes, and an accent stays with its
   expect draw_row(row, "fiance\u{301}e") == ["● fianc", "  e\u{301}e"]
   expect draw_row(row, "cafe\u{301}s") == ["● cafe\u{301}s"]
 }
+
+fn draw_alone(text: Str, screen: Size = 30) -> List<Text> {
+  draw_row(
+    deepthreads.lay_out([Item { parent: none, min_width: 10 }], screen).views[0].rows[0],
+    text,
+  )
+}
+
+test "a comment can't erase the line above it, or send the terminal anything else" {
+  expect draw_alone("eve: hi\u{1b}[1A\u{1b}[2K") == ["● eve: hi�[1A�[2K"]
+  expect draw_alone("a\u{0}b\u{7f}c\u{9b}d") == ["● a�b�c�d"]
+}
+
+test "a comment can't back up over its rails, and each backspace takes a column" {
+  expect draw_alone("ab\u{8}\u{8}\u{8}\u{8}\u{8}c", 7) == ["● ab���", "  ��c"]
+}
+
+test "a line feed starts a line, and a tab or a carriage return is a space" {
+  expect draw_alone("a\tb\r\nc\rd") == ["● a b", "  c d"]
+}
