@@ -55,3 +55,17 @@ test "a comment can't back up over its rails, and each backspace takes a column"
 test "a line feed starts a line, and a tab or a carriage return is a space" {
   expect draw_alone("a\tb\r\nc\rd") == ["● a b", "  c d"]
 }
+
+// These ranges have every control character, the direction marks, and Unicode's line separators.
+test "each control character is replaced or is white space, and any other is drawn as it is" {
+  code = if each(false, true) { each(0..0x100) } else { each(0x2000..0x2070) }
+  character = Char.of(u32(code)) else panic("{code} isn't a character")
+  text = "a{character}b"
+  expected: List<Text> = match character {
+    '\n' => ["● a", "  b"]
+    '\t' | '\u{c}' | '\r' => ["● a b"]
+    else => if text.has_controls() { ["● a�b"] } else { ["● {text}"] }
+  }
+
+  expect draw_alone(text) == expected
+}

@@ -103,3 +103,30 @@ test "a row stays on the screen, and shows each character of its text whole" (se
     expect lines.flat_map(line => printed(line)) == printed(text)
   }
 }
+
+// Pieces of any text, mixed with characters from the range that has all of the control characters.
+fn hostile_text(edit rng: random.Rng) -> Text {
+  var text = ""
+  for _ in 0..rng.below(20) {
+    text.add(
+      if rng.chance(0.2) { texts[rng.below(texts.size)] } else { "{Char(u8(rng.below(256)))}" }
+    )
+  }
+
+  text
+}
+
+test "whatever a row says, its lines stay on the screen and hold no control character" (
+  seed: Int,
+  extra: Text,
+) {
+  var rng = random.new(seed)
+  case = drawable(threads.random_case(seed), 2)
+  layout = case.lay_out_folded(threads.random_folds(case, seed))
+  for row in layout.views.flat_map(view => view.rows) {
+    for line in drawing.draw_row(row, hostile_text(edit rng) + extra) {
+      expect not line.has_controls()
+      expect unicode.display_width(line) <= case.screen
+    }
+  }
+}
