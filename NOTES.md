@@ -21,6 +21,7 @@
 14. Clearing never changes who answered whom, or the order that what remains is listed in.
 15. A deleted comment never comes back as a comment when its thread is cleared again, however often.
 16. Clearing in two goes leaves the same comments and placeholders, in the same order and with the same parents and minimum widths, as clearing once with all of the deletions.
+17. Whatever a comment says, the demo's lines for it hold no control character.
 
 ## Other rules that a user would notice
 - An only reply keeps its parent's inset, which its parent's siblings have too, so it's the rails that tell them apart.

@@ -229,6 +229,8 @@ C
 ## Drawing a row
 Draw the rails: without them, an only reply looks like its parent's sibling. demo/drawing.stet does it for a terminal.
 
+A terminal obeys the control characters in a comment, which could then erase other rows or draw over the rails. So in the demo's drawing, a line feed starts a new line, and a tab, a form feed or a carriage return counts as a space. Every other control character, from U+0000 to U+001F and from U+007F to U+009F, is drawn as "�" (U+FFFD), which takes one column. If you draw for a terminal yourself, do the same before you wrap the text.
+
 | Field | What to draw |
 |-|-|
 | `inset`, `width` | The row's box. It starts with a marker, such as a bullet or an avatar, so count that in `min_width`. |
@@ -308,6 +310,7 @@ The proofs stop at the `Layout`. Drawing it, rails included, is up to you, and s
 ## What's only tested
 - `items_of` is compared with a plain search, on comments that are records.
 - The demo's drawing is tested on random trees, folded and not, with blank, long and wide texts. Each drawn rail leads to the right parent, and no line runs off the screen or loses a character, if the row has room for the widest one.
+- Whatever a comment says, the demo's lines for it hold no control character. That's tested with each one in turn, and with random texts in random trees.
 - The demo's drawing of a cleared thread doesn't depend on who wrote a deleted comment, or what it said. That's tested with random deletions.
 - Behind each link and fold row of a cleared thread is a comment that isn't deleted.
 - Which fault is reported, if there are several, is tested by examples, apart from what's proved of clearing.

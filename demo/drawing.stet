@@ -6,13 +6,31 @@ import unicode/wrapping
 // A marker and the space after it. They're part of a row's width.
 pub const marker_width = 2
 
+// A terminal would obey a control character, so each becomes U+FFFD, apart from the white space
+// that wrapping takes out. `printf.replace_control_chars` would also replace that, and the
+// direction marks that right-to-left text needs.
+fn printable(text: Str) -> Text {
+  var shown = ""
+  for character in text.chars {
+    shown.push_char(match character {
+      '\t' | '\n' | '\u{c}' | '\r' => character
+      '\u{0}'..='\u{1f}' | '\u{7f}'..='\u{9f}' => '\u{fffd}'
+      else => character
+    })
+  }
+
+  shown
+}
+
 // Breaks text at spaces, and inside any word that's too long. A blank text is still one line, for
-// its row's marker. A line is only too wide if a single character is.
+// its row's marker. A line is only too wide if a single character is, and it never holds a
+// control character.
 pub fn wrap(text: Str, columns: Int) -> List<Text> {
   require columns > 0
 
+  words = printable(text)
   var lines = List<Text>()
-  for line in wrapping.at_spaces(text, F64(columns), word => F64(unicode.display_width(word))) {
+  for line in wrapping.at_spaces(words, F64(columns), word => F64(unicode.display_width(word))) {
     var piece = "", used = 0
     for character in unicode.graphemes(line) {
       width = unicode.display_width(character)
