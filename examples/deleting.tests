@@ -1,0 +1,40 @@
+// Hosts copy README.md's example of clearing, so it's kept in deleting.stet too, and tried here.
+
+const readme: [u8] = embed "../README.md"
+const example: [u8] = embed "deleting.stet"
+
+test "README.md shows this example" {
+  expect readme.contains(example.replace("import deepthreads", "```stet\nimport local/deepthreads"))
+}
+
+test "it prints what README.md says" {
+  expect main() == 0
+  expect readme.contains("```text\n{Console.print.calls.map(call => call.args.t).join("\n")}\n```")
+}
+
+// What `show` prints, which is a line for each view.
+fn views(comments: [Comment]) -> List<Text> {
+  before = Console.print.calls.size
+  show(comments, [])
+  Console.print.calls[before..].map(call => call.args.t)
+}
+
+// Each level has a reply that's kept, and then one that may be deleted, which the next answers.
+fn twenty_levels(is_deleted: Bool) -> List<Comment> {
+  var comments: List<Comment> = [Comment { id: 0, answers: none, is_deleted: false, text: "top" }]
+  for level in 0..20 {
+    above = 2 * level
+    comments.push(Comment { id: above + 1, answers: above, is_deleted: false, text: "kept" })
+    comments.push(Comment { id: above + 2, answers: above, is_deleted, text: "next" })
+  }
+
+  comments
+}
+
+test "deleting the comment that each level answers doesn't scatter the replies" {
+  expect views(twenty_levels(false)).size == 3
+
+  cleared = views(twenty_levels(true))
+  expect cleared.size == 3
+  expect cleared.sum(view => view.count("top") + view.count("kept") + view.count("[deleted]")) == 40
+}
