@@ -1,4 +1,5 @@
 // Hosts copy README.md's example of clearing, so it's kept in deleting.stet too, and tried here.
+import /tests/threads
 
 const readme: [u8] = embed "../README.md"
 const example: [u8] = embed "deleting.stet"
@@ -37,4 +38,27 @@ test "deleting the comment that each level answers doesn't scatter the replies" 
   cleared = views(twenty_levels(true))
   expect cleared.size == 3
   expect cleared.sum(view => view.count("top") + view.count("kept") + view.count("[deleted]")) == 40
+}
+
+test "a placeholder is laid out just as an ordinary comment in its place would be" (seed: Int) {
+  case = threads.random_case(seed)
+  deleted = threads.random_deletions(case, seed)
+  comments = List.filled_by(case.items.size, at => Comment {
+    id: at,
+    answers: case.items[at].parent.map(parent => Int(parent)),
+    is_deleted: deleted.has(at),
+    text: "{at}",
+  })
+
+  ordinary = deepthreads.clear_deleted(case.items, deleted).origins.map(origin => match origin {
+    :comment(at) => comments[at]
+    :placeholder(at) => Comment {
+      id: at,
+      answers: comments[at].answers,
+      is_deleted: false,
+      text: "[deleted]",
+    }
+  })
+
+  expect views(comments) == views(ordinary)
 }
