@@ -2,7 +2,6 @@
 
 ## Open questions about the spec
 - **What becomes of a deleted comment that still has replies?** The ticket on clearing has no such case. Its replies have to stay (rule 12), and giving them another parent would misstate who answered whom (rules 4 and 14). So it stays as a placeholder, which the host draws without its words. A run of deleted comments above a reply keeps a placeholder for each.
-- **How much room does a placeholder need?** Here, the minimum width that the host gave for the deleted comment, since only the host knows its label. So a host should give the label's width, or a deleted wide picture can still send its replies to another view.
 
 ## Rules that must always hold
 1. Folding loses nothing. Every comment is either shown exactly once or counted in exactly one fold row. With no folds, they're all shown.

@@ -133,23 +133,29 @@ Both functions fail with `NotATree` as `lay_out` does, even if the broken part w
 | `origins[item]` | What to draw for one of those items: `:comment(at)` or `:placeholder(at)`, where `at` is a position in your list. |
 | `positions[at]` | Where your comment is now, to fold, reveal or scroll to it. It's none if the comment was cleared out. |
 
-A deleted comment is cleared out if everything below it is deleted too. It then costs no row, isn't counted, and doesn't make a fork. Otherwise it stays as a **placeholder**, so that its replies don't seem to answer someone else. A placeholder is laid out, counted and folded like any other item, with the minimum width that you gave it, so give a deleted comment the width of your label.
+A deleted comment is cleared out if everything below it is deleted too. It then costs no row, isn't counted, and doesn't make a fork. Otherwise it stays as a **placeholder**, so that its replies don't seem to answer someone else. A placeholder is laid out, counted and folded like any other item, with the minimum width that you gave it.
+
+**Give a deleted comment the width of an ordinary text comment, even if it was a wide picture.** With the picture's width, its placeholder would still take the replies to another view. With only your label's width, placeholders would fit where comments don't, and go on indenting until each reply needed a view of its own. One thread of 20 levels takes 3 views with an ordinary width, and 15 with the label's.
 
 **Only show a comment's words if its origin is `:comment`.** Draw a placeholder with its marker and rails as usual, and a label such as "[deleted]". The same goes wherever else you quote or name a comment, such as the parent in a back link, or on a link or a fold row. A placeholder's `at` is only for remembering a fold or a reader's place.
 
 ```stet
 import local/deepthreads { Fold }
 
-data Comment { id: Int, answers: Int?, is_deleted: Bool, text: Text }
+// The least room for an ordinary text comment. A picture may need more.
+const text_width = 24
+
+data Comment { id: Int, answers: Int?, is_deleted: Bool, text: Text, min_width: Size = text_width }
 
 // Each fold names one of `comments`, so that it stays put when more of them are deleted.
 fn show(comments: [Comment], folds: [Fold]) {
-  // A deleted comment only needs room for "[deleted]".
+  // A deleted comment gets an ordinary one's width, whatever it was. With less, or with a
+  // picture's, its replies can be sent to other views for no reason.
   items = deepthreads.items_of(
     comments,
     c => c.id,
     c => c.answers,
-    c => if c.is_deleted { 11 } else { 24 },
+    c => if c.is_deleted { text_width } else { c.min_width },
   )
   deleted = List<Size>.filled_by(comments.size, at => at).filter(at => comments[at].is_deleted)
   thread = deepthreads.clear_deleted(items, deleted)
@@ -192,7 +198,7 @@ Folds apply to the cleared thread, so one that keeps two replies keeps the first
 It fails with `NotATree` as `lay_out` does, even if the broken part is deleted. Otherwise it fails with `BadDeletion { item, deletion }` for the first deleted item that isn't in the list, where `deletion` is its position in `deleted`.
 
 ### Deleting more
-Either clear your whole list again, with all of its deletions, or clear the `items` that you got back, with just the new ones. Both leave the same thread. A placeholder's item has `is_placeholder` set, so it counts as deleted whether or not you name it again, and it's cleared out once nothing is left below it. To change one of those items, write `Item { ..item, min_width }`, which keeps that mark.
+Either clear your whole list again, with all of its deletions, or clear the `items` that you got back, with just the new ones. Both leave the same thread. A placeholder's item has `is_placeholder` set, so it counts as deleted whether or not you name it again, and it's cleared out once nothing is left below it. If the newly deleted comment was a wide picture, first give its item an ordinary width. Write `Item { ..item, min_width }` for such a change, since an item that's built from scratch loses the mark.
 
 **The deletions and the answer always refer to the list that you gave.** So after two clearings, go back through both answers to reach your own comment, and forward through both `positions` to find where it is now.
 
@@ -313,6 +319,7 @@ The proofs stop at the `Layout`. Drawing it, rails included, is up to you, and s
 - Whatever a comment says, the demo's lines for it hold no control character. That's tested with each one in turn, and with random texts in random trees.
 - The demo's drawing of a cleared thread doesn't depend on who wrote a deleted comment, or what it said. That's tested with random deletions.
 - Behind each link and fold row of a cleared thread is a comment that isn't deleted.
+- The example that gives deleted comments their width is run from examples/deleting.stet. On random threads, it lays each placeholder out as it would an ordinary comment.
 - Which fault is reported, if there are several, is tested by examples, apart from what's proved of clearing.
 - The default steps and `near_rows` are tested by examples.
 

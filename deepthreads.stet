@@ -130,7 +130,8 @@ pub fn items_of<Comment, Id: Key>(
 
 // Takes out the items at the `deleted` positions, which can be in any order, and keeps the rest in
 // theirs. A deleted item stays as a placeholder if something below it isn't deleted, so that every
-// reply keeps its parent. A placeholder keeps the item's minimum width.
+// reply keeps its parent. A placeholder keeps the item's minimum width, so give a deleted item that
+// of an ordinary text comment.
 //
 // The answer's `items` can be cleared again, and their placeholders then count as deleted. The
 // deletions and the answer always go by positions in the list that's given.

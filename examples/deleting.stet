@@ -1,15 +1,19 @@
 import deepthreads { Fold }
 
-data Comment { id: Int, answers: Int?, is_deleted: Bool, text: Text }
+// The least room for an ordinary text comment. A picture may need more.
+const text_width = 24
+
+data Comment { id: Int, answers: Int?, is_deleted: Bool, text: Text, min_width: Size = text_width }
 
 // Each fold names one of `comments`, so that it stays put when more of them are deleted.
 fn show(comments: [Comment], folds: [Fold]) {
-  // A deleted comment only needs room for "[deleted]".
+  // A deleted comment gets an ordinary one's width, whatever it was. With less, or with a
+  // picture's, its replies can be sent to other views for no reason.
   items = deepthreads.items_of(
     comments,
     c => c.id,
     c => c.answers,
-    c => if c.is_deleted { 11 } else { 24 },
+    c => if c.is_deleted { text_width } else { c.min_width },
   )
   deleted = List<Size>.filled_by(comments.size, at => at).filter(at => comments[at].is_deleted)
   thread = deepthreads.clear_deleted(items, deleted)

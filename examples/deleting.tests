@@ -48,6 +48,8 @@ test "a placeholder is laid out just as an ordinary comment in its place would b
     answers: case.items[at].parent.map(parent => Int(parent)),
     is_deleted: deleted.has(at),
     text: "{at}",
+    // A few are pictures, which need the whole screen.
+    min_width: if case.items[at].min_width > case.screen / 2 { 30 } else { text_width },
   })
 
   ordinary = deepthreads.clear_deleted(case.items, deleted).origins.map(origin => match origin {
