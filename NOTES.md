@@ -1,7 +1,7 @@
 # Notes
 
 ## Open questions about the spec
-- **What becomes of a deleted comment that still has replies?** The ticket on clearing has no such case. Its replies have to stay (rule 12), and giving them another parent would misstate who answered whom (rules 4 and 14). So it stays as a placeholder, which the host draws without its words. A run of deleted comments above a reply keeps a placeholder for each.
+None.
 
 ## Rules that must always hold
 1. Folding loses nothing. Every comment is either shown exactly once or counted in exactly one fold row. With no folds, they're all shown.
@@ -38,4 +38,5 @@
 - A link covers only kept replies. A view with nothing left to show goes, and the others are numbered without gaps.
 - Revealing a comment raises each fold that cuts it off just far enough to keep the reply that leads to it, and leaves the others, its own included, as they are.
 - A broken tree is refused first, even if the broken part would be hidden. Then comes the first fold that names no comment, and last a comment to reveal that isn't in the list.
-- A placeholder can make a fork, and counts as one of the replies that a fold keeps.
+- A placeholder can make a fork, and a run of deleted comments above a reply keeps a placeholder for each.
+- An item that a host marks as a placeholder itself counts as deleted when it's cleared. Laying out, folding and revealing ignore the mark.

@@ -195,10 +195,14 @@ Which route? / [deleted] / 1 hidden
 
 Folds apply to the cleared thread, so one that keeps two replies keeps the first two that remain. Another deletion can change every position, so remember folds by your own comments, as above, and take those that `reveal_item` returns back through `origins`.
 
+A placeholder uses up one of the replies that a fold keeps. So a late reply to a comment that was cleared out brings that comment back as a placeholder, which can push a shown comment behind a fold row. Revealing the hidden comment with `reveal_item` brings it back.
+
 It fails with `NotATree` as `lay_out` does, even if the broken part is deleted. Otherwise it fails with `BadDeletion { item, deletion }` for the first deleted item that isn't in the list, where `deletion` is its position in `deleted`.
 
 ### Deleting more
-Either clear your whole list again, with all of its deletions, or clear the `items` that you got back, with just the new ones. Both leave the same thread. A placeholder's item has `is_placeholder` set, so it counts as deleted whether or not you name it again, and it's cleared out once nothing is left below it. If the newly deleted comment was a wide picture, first give its item an ordinary width. Write `Item { ..item, min_width }` for such a change, since an item that's built from scratch loses the mark.
+Either clear your whole list again, with all of its deletions, or clear the `items` that you got back, with just the new ones. Both leave the same thread. But a late reply to a comment that was cleared out needs your whole list, since a missing parent is refused.
+
+A placeholder's item has `is_placeholder` set, so it counts as deleted whether or not you name it again, and it's cleared out once nothing is left below it. If the newly deleted comment was a wide picture, first give its item an ordinary width. Write `Item { ..item, min_width }` for such a change, since an item that's built from scratch loses the mark.
 
 **The deletions and the answer always refer to the list that you gave.** So after two clearings, go back through both answers to reach your own comment, and forward through both `positions` to find where it is now.
 

@@ -134,6 +134,16 @@ test "a placeholder is folded, revealed and counted like any other item" {
     == ["A 0, (C) 3, fold (C) 2/2, fold A 1/1"]
 }
 
+test "a late reply to a cleared-out comment can fold a shown one away, until that's revealed" {
+  folds = [Fold { item: a, keep: 1 }]
+  expect views(deepthreads.clear_deleted(thread([none, a, a]), [b]), folds) == ["A 0, C 0"]
+
+  cleared = deepthreads.clear_deleted(thread([none, a, a, b]), [b])
+  expect views(cleared, folds) == ["A 0, (B) 3, D 3, fold A 1/1"]
+  expect views(cleared, deepthreads.reveal_item(cleared.items, folds, position(cleared, c)))
+    == ["A 0, (B) 3, D 3, C 3"]
+}
+
 test "a placeholder has the minimum width that it was given" {
   expect views(without([c], wide: [c])) == ["A 0, B 3, E 3, link 1/3, D 3", "(C) 0, F 3, G 3"]
 }
