@@ -48,39 +48,6 @@ spec fn is_what_is_left(items: [Item], deleted: [Size], cleared: Cleared, from: 
     and placeholders_lead_to_comments(cleared)
 }
 
-proof fn one_go_leaves(items: [Item], deleted: [Size], cleared: Cleared) {
-  require is_clearing(items, deleted, cleared)
-  claim is_what_is_left(items, deleted, cleared, sources(cleared))
-
-  prove every item, position in cleared.positions {
-    if position is some(at) { sources(cleared)[at] == item }
-  }
-}
-
-proof fn two_goes_leave(
-  items: [Item],
-  earlier: [Size],
-  later: [Size],
-  all: [Size],
-  first: Cleared,
-  second: Cleared,
-) {
-  require is_clearing(items, earlier, first) and is_clearing(first.items, later, second)
-  require names_both(earlier, first, later, all)
-  claim is_what_is_left(items, all, second, back_through(first, second))
-
-  prove every at, origin in first.origins {
-    counts_as_deleted(first.items, later, at) == counts_as_deleted(items, all, stands_for(origin))
-  }
-
-  prove every item, position in first.positions {
-    counts_as_deleted(items, all, item)
-      or (position is some(between)
-        and second.positions[between] is some(at)
-        and back_through(first, second)[at] == item)
-  }
-}
-
 // An item that leads to a comment is in any thread that has that comment and its ancestors.
 proof fn ancestors_are_left(
   items: [Item],
@@ -117,11 +84,7 @@ proof fn rising_lists_match(one: [Int], other: [Int], count: Int) {
 
   decreases count
 
-  if count > 0 {
-    rising_lists_match(one, other, count - 1)
-    prove if count <= one.size { other.has(one[count - 1]) }
-    prove if count <= other.size { one.has(other[count - 1]) }
-  }
+  if count > 0 { rising_lists_match(one, other, count - 1) }
 }
 
 proof fn only_one_thread_is_left(
@@ -145,7 +108,6 @@ proof fn only_one_thread_is_left(
   }
 
   rising_lists_match(from, other_from, max(from.size, other_from.size))
-  prove every at, item in one.items { item.parent == other.items[at].parent }
 }
 
 pub proof fn two_goes_match(
@@ -161,8 +123,6 @@ pub proof fn two_goes_match(
   require names_both(earlier, first, later, all) and is_clearing(items, all, at_once)
   claim second.items == at_once.items and back_through(first, second) == sources(at_once)
 
-  two_goes_leave(items, earlier, later, all, first, second)
-  one_go_leaves(items, all, at_once)
   only_one_thread_is_left(
     items,
     all,

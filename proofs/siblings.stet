@@ -74,6 +74,7 @@ proof fn runs_move_together(items: [Item], thread: Tree, draft: Draft, layout: L
       }
     }
   } by {
+    // Consecutive siblings in the list are consecutive in the reading order too.
     next_sibling_is_next_node(items, thread, a, b)
   }
 }
