@@ -45,12 +45,10 @@ pub proof fn revealing_hides_nothing(
   }
 }
 
-// A cleared thread is never refused as a broken tree, when it's laid out, folded, revealed or
-// cleared again.
+// A cleared thread is never refused as a broken tree, when it's laid out, folded or revealed.
 pub proof fn cleared_thread_is_accepted(
   items: [Item],
   deleted: [Size],
-  later: [Size],
   folds: [Fold],
   item: Size,
   width: Size,
@@ -61,7 +59,13 @@ pub proof fn cleared_thread_is_accepted(
     not (lay_out(cleared.items, width, steps, near_rows) fails _)
       and not (lay_out_folded(cleared.items, folds, width, steps, near_rows) fails NotATree(_))
       and not (reveal_item(cleared.items, folds, item) fails NotATree(_))
-      and not (clear_deleted(cleared.items, later) fails NotATree(_))
+  }
+}
+
+// Nor is it when it's cleared again.
+pub proof fn cleared_thread_can_be_cleared(items: [Item], earlier: [Size], later: [Size]) {
+  claim if clear_deleted(items, earlier) returns cleared {
+    not (clear_deleted(cleared.items, later) fails NotATree(_))
   }
 }
 
