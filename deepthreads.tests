@@ -1,12 +1,8 @@
+import ./tests/worked { views }
+
 // Each item is a parent and a min_width.
 fn items(pairs: [(Size?, Size)]) -> List<Item> {
   pairs.map(((parent, min_width)) => Item { parent, min_width })
-}
-
-fn contents(view: View) -> List<Content> { view.rows.map(row => row.content) }
-
-fn link(view: Size, replies: Size, total: Size) -> Content {
-  :continuation(Continuation { view, replies, items: total })
 }
 
 test "an empty discussion has an empty main view" {
@@ -15,38 +11,32 @@ test "an empty discussion has an empty main view" {
 
 test "a thread that fits is one view, in reading order" {
   layout = lay_out(items([(none, 10), (0, 10), (0, 10), (1, 10)]), 40)
-  expect layout.views.map(contents) == [[:item(0), :item(1), :item(3), :item(2)]]
-  expect layout.views[0].rows.map(row => (row.inset, row.width))
-    == [(0, 40), (3, 37), (3, 37), (3, 37)]
-
+  expect views(layout) == ["A 0, B 3, D 3, C 3"]
+  expect layout.views[0].rows.map(row => row.width) == [40, 37, 37, 37]
   expect layout.places.map(place => place.row) == [0, 1, 3, 2]
 }
 
 test "siblings that move together share a view, and its link keeps their place" {
   layout = lay_out(items([(none, 5), (0, 5), (0, 20), (0, 20), (0, 5), (0, 20), (3, 5)]), 20)
-  expect layout.views.map(contents) == [
-    [:item(0), :item(1), link(1, 2, 3), :item(4), link(2, 1, 1)],
-    [:item(2), :item(3), :item(6)],
-    [:item(5)],
-  ]
-
+  expect views(layout)
+    == ["A 0, B 3, [link 1: 2/3] 0, E 3, [link 2: 1/1] 0", "C 0, D 0, G 0", "F 0"]
   expect layout.views.map(view => view.opened_from)
     == [none, Place { view: 0, row: 2 }, Place { view: 0, row: 4 }]
 
-  expect layout.views[0].rows.map(row => row.inset) == [0, 3, 0, 3, 0]
   expect layout.places[6] == Place { view: 1, row: 2 }
 }
 
 test "a link has its parent's inset and width" {
   layout = lay_out(items([(none, 5), (0, 5), (1, 20), (0, 5)]), 20)
-  row = layout.views[0].rows[2]
-  expect (row.content, row.inset, row.width, row.back_link) == (link(1, 1, 1), 3, 17, none)
+  expect views(layout)[0] == "A 0, B 3, [link 1: 1/1] 3, D 3"
+
+  link = layout.views[0].rows[2]
+  expect (link.width, link.back_link) == (17, none)
 }
 
 test "a continuation can be continued, and its link counts all that's beyond it" {
   layout = lay_out(items([(none, 9), (0, 9), (0, 9), (1, 9), (1, 9)]), 9)
-  expect layout.views.map(contents)
-    == [[:item(0), link(1, 2, 4)], [:item(1), link(2, 2, 2), :item(2)], [:item(3), :item(4)]]
+  expect views(layout) == ["A 0, [link 1: 2/4] 0", "B 0, [link 2: 2/2] 0, C 0", "D 0, E 0"]
 }
 
 test "items that aren't a tree are refused" {
@@ -79,14 +69,14 @@ test "a rail carries on below a link only if more replies follow" {
 fn back_links(view: View) -> List<Place?> { view.rows.map(row => row.back_link) }
 
 test "a reply links back to a parent that's more than near_rows above it" {
-  thread = items([(none, 5), (0, 5), (0, 5), (0, 5), (3, 5), (none, 5)])
-  expect back_links(lay_out(thread, 40, near_rows: 2).views[0])
+  replies = items([(none, 5), (0, 5), (0, 5), (0, 5), (3, 5), (none, 5)])
+  expect back_links(lay_out(replies, 40, near_rows: 2).views[0])
     == [none, none, none, Place { view: 0, row: 0 }, none, none]
 }
 
 test "unless the caller says otherwise, a parent is near for 8 rows" {
-  thread = items(List.filled_by(10, at => (if at > 0 { some(Size(0)) } else { none }, Size(5))))
-  expect back_links(lay_out(thread, 40).views[0])[8..] == [none, Place { view: 0, row: 0 }]
+  replies = items(List.filled_by(10, at => (if at > 0 { some(Size(0)) } else { none }, Size(5))))
+  expect back_links(lay_out(replies, 40).views[0])[8..] == [none, Place { view: 0, row: 0 }]
 }
 
 test "each reply at the head of a continuation links back, however near its parent was" {

@@ -1,32 +1,27 @@
 // Worked examples of clearing a thread that has been cleared before.
-import deepthreads { BadDeletion, Cleared, Item }
-
-fn thread(parents: [Size?]) -> List<Item> { parents.map(parent => Item { parent, min_width: 10 }) }
+import deepthreads { BadDeletion, Cleared }
+import ./worked { a, b, c, cleared_views, d, discussion }
 
 // B and D answer A, and C answers B, which is deleted.
-fn without_b() -> Cleared { deepthreads.clear_deleted(thread([none, 0, 1, 0]), [1]) }
+fn without_b() -> Cleared { deepthreads.clear_deleted(discussion([none, a, b, a]), [b]) }
 
 fn again(cleared: Cleared, deleted: [Size]) -> Cleared {
   deepthreads.clear_deleted(cleared.items, deleted)
 }
 
-fn insets(cleared: Cleared) -> List<Size> {
-  deepthreads.lay_out(cleared.items, 30).views.flat_map(view => view.rows).map(row => row.inset)
-}
-
 test "a placeholder outlasts a second deletion, whether or not it's named again" {
-  cleared = again(without_b(), [3])
+  cleared = again(without_b(), [d])
   expect cleared.origins == [:comment(0), :placeholder(1), :comment(2)]
   expect cleared.positions == [0, 1, 2, none]
-  expect insets(cleared) == [0, 0, 0]
-  expect again(without_b(), [1, 3]) == cleared
+  expect cleared_views(cleared) == ["A 0, (B) 0, C 0"]
+  expect again(without_b(), [b, d]) == cleared
 }
 
 test "a placeholder goes with the last comment below it" {
-  cleared = again(without_b(), [2])
+  cleared = again(without_b(), [c])
   expect cleared.origins == [:comment(0), :comment(3)]
   expect cleared.positions == [0, none, none, 1]
-  expect insets(cleared) == [0, 0]
+  expect cleared_views(cleared) == ["A 0, D 0"]
 }
 
 test "with nothing more deleted, a cleared thread comes back as it was" {
@@ -40,7 +35,7 @@ test "with nothing more deleted, a cleared thread comes back as it was" {
 
 test "the second deletions and answer go by positions in the cleared thread" {
   // X, B and D answer A, and C answers B. They're listed A, X, B, C, D.
-  items = thread([none, 0, 0, 2, 0])
+  items = discussion([none, 0, 0, 2, 0])
   first = deepthreads.clear_deleted(items, [1, 2])
   expect first.origins == [:comment(0), :placeholder(2), :comment(3), :comment(4)]
 

@@ -1,60 +1,18 @@
 // Worked examples of folding and revealing.
-import deepthreads {
-  Content, Continuation, Fold, Folded, Item, Layout, NoSuchItem, Place, Rails, Row,
-}
+import deepthreads { Fold, Folded, Layout, NoSuchItem, Place, Rails, Row }
+import ./worked { a, b, c, d, discussion, e, f, g, keeps, views }
 
-const a = 0
-const b = 1
-const c = 2
-const d = 3
-const e = 4
-const f = 5
-const g = 6
-
-// B, C and D answer A. E answers B, and F and G answer C.
-const parents: List<Size?> = [none, a, a, a, b, c, c]
-
-// Each item needs 10, apart from the wide ones, which need 30.
-fn thread(thread_parents: [Size?] = parents, wide: [Size] = []) -> List<Item> {
-  List.filled_by(thread_parents.size, at => Item {
-    parent: thread_parents[at],
-    min_width: if wide.has(at) { 30 } else { 10 },
-  })
-}
-
-fn keeps(item: Size, keep: Size) -> Fold { Fold { item, keep } }
-
-fn folded(folds: [Fold]) -> Layout { deepthreads.lay_out_folded(thread(), folds, 30) }
-
-fn fold_row(item: Size, replies: Size, items: Size) -> Content {
-  :fold(Folded { item, replies, items })
-}
-
-fn link(view: Size, replies: Size, items: Size) -> Content {
-  :continuation(Continuation { view, replies, items })
-}
-
-fn contents(layout: Layout) -> List<List<Content>> {
-  layout.views.map(view => view.rows.map(row => row.content))
-}
-
-fn insets(layout: Layout) -> List<List<Size>> {
-  layout.views.map(view => view.rows.map(row => row.inset))
-}
+fn folded(folds: [Fold]) -> Layout { deepthreads.lay_out_folded(discussion(), folds, 30) }
 
 test "with no folds, every item is shown" {
-  layout = folded([])
-  expect contents(layout)
-    == [[:item(a), :item(b), :item(e), :item(c), :item(f), :item(g), :item(d)]]
-  expect insets(layout) == [[0, 3, 3, 3, 6, 6, 3]]
+  expect views(folded([])) == ["A 0, B 3, E 3, C 3, F 6, G 6, D 3"]
 }
 
 test "a fold row ends its item's rail, and is the place of what it hides" {
   layout = folded([keeps(c, 0)])
-  expect contents(layout) == [[:item(a), :item(b), :item(e), :item(c), fold_row(c, 2, 2), :item(d)]]
-  expect insets(layout) == [[0, 3, 3, 3, 3, 3]]
+  expect views(layout) == ["A 0, B 3, E 3, C 3, [fold C: 2/2] 3, D 3"]
   expect layout.views[0].rows[4] == Row {
-    content: fold_row(c, 2, 2),
+    content: :fold(Folded { item: c, replies: 2, items: 2 }),
     inset: 3,
     width: 27,
     rails: Rails { passing: [0], incoming: 3, has_outgoing: false },
@@ -68,31 +26,25 @@ test "a fold row ends its item's rail, and is the place of what it hides" {
 
 test "a fold on a hidden item has no effect" {
   layout = folded([keeps(a, 1), keeps(c, 0)])
-  expect contents(layout) == [[:item(a), :item(b), :item(e), fold_row(a, 2, 4)]]
-  expect insets(layout) == [[0, 3, 3, 0]]
+  expect views(layout) == ["A 0, B 3, E 3, [fold A: 2/4] 0"]
   expect layout.views[0].rows[1..3].all(row => row.rails.passing == [0])
   expect [c, d, f, g].all(item => layout.places[item] == Place { view: 0, row: 3 })
   expect folded([keeps(a, 1)]) == layout
 }
 
 test "hidden items still narrow the steps above them" {
-  expect insets(deepthreads.lay_out(thread(), 12)) == [[0, 1, 1, 1, 2, 2, 1]]
-  layout = deepthreads.lay_out_folded(thread(), [keeps(c, 0)], 12)
-  expect contents(layout) == [[:item(a), :item(b), :item(e), :item(c), fold_row(c, 2, 2), :item(d)]]
-  expect insets(layout) == [[0, 1, 1, 1, 1, 1]]
+  expect views(deepthreads.lay_out(discussion(), 12)) == ["A 0, B 1, E 1, C 1, F 2, G 2, D 1"]
+  expect views(deepthreads.lay_out_folded(discussion(), [keeps(c, 0)], 12))
+    == ["A 0, B 1, E 1, C 1, [fold C: 2/2] 1, D 1"]
 }
 
 test "a link covers only kept replies, and counts what's hidden below them" {
-  items = thread(wide: [c, d])
-  expect contents(deepthreads.lay_out(items, 30))[0][3] == link(1, 2, 4)
+  items = discussion(wide: [c, d])
+  expect views(deepthreads.lay_out(items, 30))[0] == "A 0, B 3, E 3, [link 1: 2/4] 0"
 
   layout = deepthreads.lay_out_folded(items, [keeps(a, 2), keeps(c, 1)], 30)
-  expect contents(layout) == [
-    [:item(a), :item(b), :item(e), link(1, 1, 3), fold_row(a, 1, 1)],
-    [:item(c), :item(f), fold_row(c, 1, 1)],
-  ]
-
-  expect insets(layout) == [[0, 3, 3, 0, 0], [0, 3, 0]]
+  expect views(layout)
+    == ["A 0, B 3, E 3, [link 1: 1/3] 0, [fold A: 1/1] 0", "C 0, F 3, [fold C: 1/1] 0"]
   expect layout.views[0].rows[3].rails.has_outgoing
   expect layout.views[1].rows[0].back_link == layout.places[a]
   expect layout.places[d] == Place { view: 0, row: 4 }
@@ -100,19 +52,18 @@ test "a link covers only kept replies, and counts what's hidden below them" {
 }
 
 test "a view with nothing to show goes, and the next takes its number" {
-  items = thread([none, a, a, b, b], wide: [c, e])
+  items = discussion([none, a, a, b, b], wide: [c, e])
   whole = deepthreads.lay_out(items, 30)
   expect (whole.places[e].view, whole.places[c].view) == (1, 2)
 
   layout = deepthreads.lay_out_folded(items, [keeps(b, 0)], 30)
-  expect contents(layout) == [[:item(a), :item(b), fold_row(b, 2, 2), link(1, 1, 1)], [:item(c)]]
-  expect insets(layout) == [[0, 3, 3, 0], [0]]
+  expect views(layout) == ["A 0, B 3, [fold B: 2/2] 3, [link 1: 1/1] 0", "C 0"]
   expect layout.views[1].opened_from == Place { view: 0, row: 3 }
   expect layout.places[e] == Place { view: 0, row: 2 }
 }
 
 fn row_and_back_link_of_d(folds: [Fold]) -> (Size, Place?) {
-  layout = deepthreads.lay_out_folded(thread(), folds, 30, near_rows: 5)
+  layout = deepthreads.lay_out_folded(discussion(), folds, 30, near_rows: 5)
   row = layout.places[d].row
   (row, layout.views[0].rows[row].back_link)
 }
@@ -129,12 +80,12 @@ test "a fold on an item that isn't in the list is refused" {
 }
 
 test "a broken tree is refused, even where it's hidden, and before a bad fold" {
-  items = thread([none, a, a, a, b, c, 9])
+  items = discussion([none, a, a, a, b, c, 9])
   expect deepthreads.lay_out_folded(items, [keeps(each(a, 7), 0)], 30) fails :missing_parent(6)
 }
 
 fn revealed(folds: [Fold], item: Size) -> List<Fold> {
-  deepthreads.reveal_item(thread(), folds, item)
+  deepthreads.reveal_item(discussion(), folds, item)
 }
 
 test "revealing an item raises just the folds that cut it off" {
@@ -142,20 +93,8 @@ test "revealing an item raises just the folds that cut it off" {
   opened = revealed(closed, f)
   expect opened == [keeps(a, 2), keeps(b, 0), keeps(c, 1)]
 
-  layout = folded(opened)
-  expect contents(layout) == [
-    [
-      :item(a),
-      :item(b),
-      fold_row(b, 1, 1),
-      :item(c),
-      :item(f),
-      fold_row(c, 1, 1),
-      fold_row(a, 1, 1),
-    ],
-  ]
-
-  expect insets(layout) == [[0, 3, 3, 3, 6, 3, 0]]
+  expect views(folded(opened))
+    == ["A 0, B 3, [fold B: 1/1] 3, C 3, F 6, [fold C: 1/1] 3, [fold A: 1/1] 0"]
   expect revealed(opened, f) == opened
   expect revealed(closed, c) == [keeps(a, 2), keeps(b, 0), keeps(c, 0)]
   expect revealed(closed, a) == closed
@@ -167,11 +106,10 @@ test "each of an item's folds is raised if it has to be, and none is lowered" {
 }
 
 test "revealing refuses a broken tree, then a bad fold, then an item that isn't in the list" {
-  broken = thread([none, a, a, a, b, c, 9])
-  expect deepthreads.reveal_item(broken, [keeps(each(a, 7), 0)], each(b, 7)) fails :missing_parent(
-    6
-  )
-  expect deepthreads.reveal_item(thread([none, 2, 1]), [], each(a, b)) fails :circular(1)
+  broken = discussion([none, a, a, a, b, c, 9])
+  folds = [keeps(each(a, 7), 0)]
+  expect deepthreads.reveal_item(broken, folds, each(b, 7)) fails :missing_parent(6)
+  expect deepthreads.reveal_item(discussion([none, 2, 1]), [], each(a, b)) fails :circular(1)
   expect revealed([keeps(8, 0)], each(f, 7)) fails NoSuchItem { item: 8, fold: 0 }
   expect revealed([keeps(a, 0)], 7) fails NoSuchItem { item: 7, fold: none }
   expect "{NoSuchItem { item: 7, fold: none }}" == "item 7 isn't in the list"
