@@ -64,7 +64,7 @@ fn read_view(layout: Layout, index: Size, opener: Size?, edit readings: List<Rea
         expect link.replies == readings[start..].count(reading => reading.parent == parent)
       }
       :fold(folded) => {
-        expect parent == folded.item
+        expect parent == folded.item and folded.replies > 0
         readings.append(hidden_readings(parent, folded.replies, folded.items))
       }
     }
@@ -73,63 +73,58 @@ fn read_view(layout: Layout, index: Size, opener: Size?, edit readings: List<Rea
   expect open_rails.is_empty()
 }
 
-fn add_branches(case: Case, parent: Size?, edit readings: List<Reading>) {
-  for item, each in case.items {
-    if each.parent == parent {
-      readings.push(Reading { item, parent })
-      add_branches(case, item, edit readings)
-    }
-  }
-}
-
 // What's left to read of the replies to `parent`, once the folds have hidden some.
-fn add_folded_branches(case: Case, folds: [Fold], parent: Size?, edit readings: List<Reading>) {
+fn add_branches(case: Case, folds: [Fold], parent: Size?, edit readings: List<Reading>) {
   var replies = 0, hidden_replies = 0, hidden = List<Reading>()
   for item, each in case.items {
     if each.parent != parent { continue }
     replies += 1
     if folds.any(fold => fold.item == parent and fold.keep < replies) {
       hidden_replies += 1
-      add_branches(case, item, edit hidden)
+      add_branches(case, [], item, edit hidden)
     } else {
       readings.push(Reading { item, parent })
-      add_folded_branches(case, folds, item, edit readings)
+      add_branches(case, folds, item, edit readings)
     }
   }
 
   readings.append(hidden_readings(parent, hidden_replies, hidden_replies + hidden.size))
 }
 
-fn check_rebuilds_folded(case: Case, folds: [Fold]) {
-  var seen = List<Reading>(), original = List<Reading>()
-  read_view(case.lay_out_folded(folds), 0, none, edit seen)
-  add_folded_branches(case, folds, none, edit original)
-  expect seen == original
-  expect seen.size == case.items.size
-}
-
-fn check_rebuilds(case: Case) {
-  layout = case.lay_out()
+fn check_rebuilds(case: Case, layout: Layout, folds: [Fold] = []) {
   var seen = List<Reading>(), original = List<Reading>()
   read_view(layout, 0, none, edit seen)
-  add_branches(case, none, edit original)
+  add_branches(case, folds, none, edit original)
   expect seen == original
-  expect layout.views.sum(view => view.rows.size) == case.items.size + layout.views.size - 1
+  expect seen.size == case.items.size
+
+  // Apart from fold rows, there's just a row for each item that was read, and each view's link.
+  expect layout.views.sum(view => view.rows.count(row => row.content is not :fold(_)))
+    == seen.count(reading => reading.item is not none) + layout.views.size - 1
 }
 
-test "every small tree can be rebuilt from its layout" { threads.each_small_case(check_rebuilds) }
+test "every small tree can be rebuilt from its layout" {
+  threads.each_small_case(case => check_rebuilds(case, case.lay_out()))
+}
 
 test "a random tree can be rebuilt from its layout" (seed: Int) {
-  check_rebuilds(threads.random_case(seed))
+  case = threads.random_case(seed)
+  check_rebuilds(case, case.lay_out())
 }
 
-test "a deep tree can be rebuilt from its layout in pixels" { check_rebuilds(threads.deep_case()) }
+test "a deep tree can be rebuilt from its layout in pixels" {
+  case = threads.deep_case()
+  check_rebuilds(case, case.lay_out())
+}
 
 test "what's shown of a small folded tree can be rebuilt, and the rest is counted" {
-  threads.each_small_folding(check_rebuilds_folded)
+  threads.each_small_folding((case, folds) => {
+    check_rebuilds(case, case.lay_out_folded(folds), folds)
+  })
 }
 
 test "what's shown of a random folded tree can be rebuilt, and the rest is counted" (seed: Int) {
   case = threads.random_case(seed)
-  check_rebuilds_folded(case, threads.random_folds(case, seed))
+  folds = threads.random_folds(case, seed)
+  check_rebuilds(case, case.lay_out_folded(folds), folds)
 }
