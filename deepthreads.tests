@@ -1,4 +1,4 @@
-import ./tests/worked { views }
+import ./tests/worked { a, b, back_links, discussion, keeps, views }
 
 // Each item is a parent and a min_width.
 fn items(pairs: [(Size?, Size)]) -> List<Item> {
@@ -44,6 +44,14 @@ test "items that aren't a tree are refused" {
   expect lay_out(items([(1, 1), (0, 1)]), 40) fails :circular(0)
 }
 
+test "every function refuses the first missing parent, even after a circle" {
+  broken = discussion([0, 9, 8])
+  expect lay_out(broken, 30) fails :missing_parent(1)
+  expect lay_out_folded(broken, [keeps(a, 0)], 30) fails :missing_parent(1)
+  expect reveal_item(broken, [], a) fails :missing_parent(1)
+  expect clear_deleted(broken, []) fails :missing_parent(1)
+}
+
 fn rails(view: View) -> List<(List<Size>, Size?, Bool)> {
   view.rows.map(row => (row.rails.passing, row.rails.incoming, row.rails.has_outgoing))
 }
@@ -66,8 +74,6 @@ test "a rail carries on below a link only if more replies follow" {
   expect rails(layout.views[1]) == [([], none, false)]
 }
 
-fn back_links(view: View) -> List<Place?> { view.rows.map(row => row.back_link) }
-
 test "a reply links back to a parent that's more than near_rows above it" {
   replies = items([(none, 5), (0, 5), (0, 5), (0, 5), (3, 5), (none, 5)])
   expect back_links(lay_out(replies, 40, near_rows: 2).views[0])
@@ -84,6 +90,13 @@ test "each reply at the head of a continuation links back, however near its pare
   parent = Place { view: 0, row: 1 }
   expect back_links(layout.views[0]) == [none, none, none]
   expect back_links(layout.views[1]) == [parent, none, parent]
+}
+
+test "on a screen of no width, a fork's replies move and an only reply stays" {
+  layout = lay_out(discussion([none, a, b, b]), 0)
+  expect views(layout) == ["A 0, B 0, [link 1: 2/2] 0", "C 0, D 0"]
+  expect back_links(layout.views[1]) == [Place { view: 0, row: 1 }, Place { view: 0, row: 1 }]
+  expect layout.views.all(view => view.rows.all(row => row.width == 0))
 }
 
 fn items_of_posts(posts: [(Text, Text?)]) -> List<Item> {

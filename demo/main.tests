@@ -1,4 +1,5 @@
 import random
+import system { FakeEnv, FakeLog }
 import unicode
 
 test "at 28 columns, the deepest fork moves to a view of its own" {
@@ -140,4 +141,24 @@ test "no line is wider than the screen" {
   expect draw(discussion, width, reader_folds).all(line => unicode.display_width(line) <= width)
   expect draw(discussion, width, deleted: deletions)
     .all(line => unicode.display_width(line) <= width)
+}
+
+// The exit code and the lines that are printed, for arguments with spaces between them.
+fn run_with(arguments: Str) -> (u8, List<Text>) {
+  before = Console.print.calls.size
+  with Env = FakeEnv { arguments: arguments.words().map(word => copy word) } {
+    exit_code = main()
+    (exit_code, Console.print.calls[before..].map(call => call.args.t))
+  }
+}
+
+test "with no argument, the width is 40" {
+  (exit_code, printed) = run_with("")
+  expect exit_code == 0 and printed[0] == "● ada: My sourdough comes out flat. What"
+  expect run_with("40") == (0, printed)
+}
+
+test "anything but one width of at least 3 is refused" with Log = FakeLog.new() {
+  expect run_with(each("2", "wide", "30 30")) == (2, [])
+  expect Log.lines == ["give one argument: the screen's width, which is at least 3 columns"]
 }

@@ -1,5 +1,5 @@
 // Worked examples of clearing a thread that has been cleared before.
-import deepthreads { BadDeletion, Cleared }
+import deepthreads { BadDeletion, Cleared, Item }
 import ./worked { a, b, c, cleared_views, d, discussion }
 
 // B and D answer A, and C answers B, which is deleted.
@@ -45,4 +45,14 @@ test "the second deletions and answer go by positions in the cleared thread" {
   at_once = deepthreads.clear_deleted(items, [1, 2, 4])
   expect at_once.origins == first.origins[..3]
   expect at_once.items == second.items
+}
+
+test "a placeholder whose width is changed is still one when it's cleared again" {
+  var first = deepthreads.clear_deleted(discussion([none, a, b, a], wide: [b]), [b])
+  expect cleared_views(first) == ["A 0, [link 1: 1/2] 0, D 3", "(B) 0, C 0"]
+
+  first.items[b] = Item { ..first.items[b], min_width: 10 }
+  second = again(first, [])
+  expect second.origins[1] == :placeholder(1)
+  expect cleared_views(second) == ["A 0, (B) 3, C 3, D 3"]
 }

@@ -1,6 +1,6 @@
 // Worked examples of clearing deleted comments out of a thread.
 import deepthreads { BadDeletion, Cleared, Item, Layout, View }
-import ./worked { a, b, c, cleared_views, d, discussion, e, f, g, keeps, listed }
+import ./worked { a, b, c, cleared_views, d, discussion, e, f, g, keeps, listed, views }
 
 fn without(deleted: [Size], wide: [Size] = []) -> Cleared {
   deepthreads.clear_deleted(discussion(wide: wide), deleted)
@@ -114,4 +114,15 @@ test "a reply that's listed before its parent keeps it" {
     Item { parent: none, min_width: 10 },
     Item { parent: 1, min_width: 10, is_placeholder: true },
   ]
+}
+
+test "an item that the host marks as a placeholder is laid out, until it's cleared" {
+  var items = discussion([none, a, a])
+  items[b].is_placeholder = true
+  expect views(deepthreads.lay_out(items, 30)) == ["A 0, B 3, C 3"]
+
+  cleared = deepthreads.clear_deleted(items, [])
+  expect listed(cleared) == "A, C"
+  expect cleared.positions[b] is none
+  expect cleared_views(cleared) == ["A 0, C 0"]
 }

@@ -1,6 +1,6 @@
 // Worked examples of folding and revealing.
 import deepthreads { Fold, Folded, Layout, NoSuchItem, Place, Rails, Row }
-import ./worked { a, b, c, d, discussion, e, f, g, keeps, views }
+import ./worked { a, b, back_links, c, d, discussion, e, f, g, keeps, views }
 
 fn folded(folds: [Fold]) -> Layout { deepthreads.lay_out_folded(discussion(), folds, 30) }
 
@@ -75,6 +75,15 @@ test "back links go by the rows that are shown, and a fold row is one" {
   expect row_and_back_link_of_d([keeps(c, 1)]) == (6, top)
 }
 
+test "a link and a fold row have no back link, however distant their item is" {
+  items = discussion([none, a, b, a, a], wide: [d])
+  layout = deepthreads.lay_out_folded(items, [keeps(a, 2)], 30, near_rows: 0)
+  expect views(layout) == ["A 0, B 3, C 3, [link 1: 1/1] 0, [fold A: 1/1] 0", "D 0"]
+
+  top = Place { view: 0, row: 0 }
+  expect layout.views.map(back_links) == [[none, top, Place { view: 0, row: 1 }, none, none], [top]]
+}
+
 test "a fold on an item that isn't in the list is refused" {
   expect folded([keeps(a, 0), keeps(7, 0)]) fails NoSuchItem { item: 7, fold: 1 }
 }
@@ -98,6 +107,16 @@ test "revealing an item raises just the folds that cut it off" {
   expect revealed(opened, f) == opened
   expect revealed(closed, c) == [keeps(a, 2), keeps(b, 0), keeps(c, 0)]
   expect revealed(closed, a) == closed
+}
+
+test "an item is revealed behind a link, and its later sibling stays folded there" {
+  items = discussion([none, a, a, c, c], wide: [c])
+  opened = deepthreads.reveal_item(items, [keeps(a, 1), keeps(c, 0)], d)
+  expect opened == [keeps(a, 2), keeps(c, 1)]
+
+  layout = deepthreads.lay_out_folded(items, opened, 30)
+  expect views(layout) == ["A 0, B 3, [link 1: 1/3] 0", "C 0, D 3, [fold C: 1/1] 0"]
+  expect layout.places[e] == Place { view: 1, row: 2 }
 }
 
 test "each of an item's folds is raised if it has to be, and none is lowered" {

@@ -1,5 +1,5 @@
 // What the worked examples share. Comments are named by letters, in the order that they're listed.
-import deepthreads { Cleared, Fold, Item, Layout, Origin, Row }
+import deepthreads { Cleared, Fold, Item, Layout, Origin, Place, Row, View }
 
 pub const a = 0
 pub const b = 1
@@ -32,6 +32,8 @@ pub fn views(layout: Layout) -> List<Text> {
 pub fn cleared_views(cleared: Cleared, folds: [Fold] = []) -> List<Text> {
   lines(deepthreads.lay_out_folded(cleared.items, folds, 30), cleared.origins.map(letter))
 }
+
+pub fn back_links(view: View) -> List<Place?> { view.rows.map(row => row.back_link) }
 
 pub fn listed(cleared: Cleared) -> Text { cleared.origins.map(letter).join(", ") }
 
