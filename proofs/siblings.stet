@@ -3,10 +3,6 @@
 
 part of deepthreads
 
-spec fn Draft.is_of_tree(self) -> Bool {
-  @is_complete() and tree.is_in_reading_order(@nodes) and tree.has_exact_branches(@nodes)
-}
-
 // The moved nodes of a view are its first node and the siblings that follow that one.
 proof fn run_shares_view(draft: Draft, at: Int, sibling: Int) {
   spec (nodes, places) = (draft.nodes, draft.places)

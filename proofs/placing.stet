@@ -47,6 +47,11 @@ spec fn Draft.is_complete(self) -> Bool {
     and @fold_rows_describe_rest()
 }
 
+// Whether the draft is finished, and its nodes are as `Tree.new` leaves them.
+spec fn Draft.is_of_tree(self) -> Bool {
+  @is_complete() and tree.is_in_reading_order(@nodes) and tree.has_exact_branches(@nodes)
+}
+
 spec fn Draft.nodes_have_rows(self) -> Bool {
   @places.size <= @nodes.size and @places.size <= @indents.size and every at, place in @places {
     row_at(@views, place) is some(row)
