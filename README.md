@@ -158,13 +158,13 @@ fn show(comments: [Comment], folds: [Fold]) {
     c => if c.is_deleted { text_width } else { c.min_width },
   )
   deleted = List<Size>.filled_by(comments.size, at => at).filter(at => comments[at].is_deleted)
-  thread = deepthreads.clear_deleted(items, deleted)
+  cleared = deepthreads.clear_deleted(items, deleted)
 
   // A fold on a comment that was cleared out is dropped.
-  thread_folds = folds.filter_map(fold => Fold { ..fold, item: try thread.positions[fold.item] })
-  for view in deepthreads.lay_out_folded(thread.items, thread_folds, 30).views {
+  cleared_folds = folds.filter_map(fold => Fold { ..fold, item: try cleared.positions[fold.item] })
+  for view in deepthreads.lay_out_folded(cleared.items, cleared_folds, 30).views {
     labels = view.rows.map(row => match row.content {
-      :item(item) => match thread.origins[item] {
+      :item(item) => match cleared.origins[item] {
         :comment(at) => comments[at].text
         :placeholder(_) => "[deleted]"
       }

@@ -2,8 +2,8 @@
 const parents: List<Size?> = [none, 0, 0, 0, 1, 2, 2]
 
 // The items that are hidden, in reading order. Each fold is an item and how many replies it keeps.
-fn hidden(thread_parents: [Size?], pairs: [(Size, Size)]) -> List<Size> {
-  items = thread_parents.map(parent => Item { parent, min_width: 1 })
+fn hidden(item_parents: [Size?], pairs: [(Size, Size)]) -> List<Size> {
+  items = item_parents.map(parent => Item { parent, min_width: 1 })
   thread = Tree.new(items)
   is_hidden = hidden_nodes(items, thread, pairs.map(((item, keep)) => Fold { item, keep }))
   thread.nodes.map(node => node.item).filter(item => is_hidden[thread.positions[item]])

@@ -8,8 +8,9 @@ import ./tree { Node }
 // never less than the `narrow` one. The defaults suit columns of text.
 pub data Steps { wide: Size = 3, narrow: Size = 1 } where 1 <= narrow <= wide
 
-// A node that `is_moved` starts again at the left edge, in another view than its parent.
-pub data Indent { inset: Size, is_moved: Bool }
+// A node that `restarts` has no room in its parent's view, so it starts again at the left edge. It
+// moves to another view unless a fold hides it, which isn't known here.
+pub data Indent { inset: Size, restarts: Bool }
 
 // The room that a node is promised. Even one that asks for none needs a place for its marker.
 fn least_room(node: Node, screen: Size) -> Size { min(max(node.min_width, 1), screen) }
@@ -24,13 +25,13 @@ fn tightest_indents(nodes: [Node], screen: Size, narrow: Size) -> List<Indent> {
   for node in nodes {
     invariant every at, each in indents { each.inset == least_inset(nodes, at, screen, narrow) }
 
-    var indent = Indent { inset: 0, is_moved: false }
+    var indent = Indent { inset: 0, restarts: false }
     if node.parent is some(parent) {
       inset = indents[parent].inset + if nodes[parent].is_fork { narrow } else { 0 }
       if inset + least_room(node, screen) <= screen {
         indent.inset = inset
       } else {
-        indent.is_moved = true
+        indent.restarts = true
       }
     }
 
@@ -50,7 +51,7 @@ fn slack_of_replies(nodes: [Node], tightest: [Indent], screen: Size) -> List<Siz
 
   var slack = List<Size>.filled(nodes.size, screen)
   for at, node in reverse nodes {
-    if node.parent is some(parent) and not tightest[at].is_moved {
+    if node.parent is some(parent) and not tightest[at].restarts {
       own_slack = screen - tightest[at].inset - least_room(node, screen)
       slack[parent] = min(slack[parent], min(slack[at], own_slack))
     }
@@ -74,13 +75,13 @@ pub fn indent(nodes: [Node], screen: Size, steps: Steps) -> List<Indent> {
   for at, node in nodes {
     invariant every done, each in indents { 0 <= each.inset - tightest[done].inset <= slack[done] }
     invariant every done, each in indents {
-      if nodes[done].parent is some(parent) and nodes[parent].is_fork and not each.is_moved {
+      if nodes[done].parent is some(parent) and nodes[parent].is_fork and not each.restarts {
         each.inset == min(indents[parent].inset + steps.wide, tightest[done].inset + slack[parent])
       }
     }
 
     var widened = tightest[at]
-    if node.parent is some(parent) and not widened.is_moved {
+    if node.parent is some(parent) and not widened.restarts {
       spent = indents[parent].inset - tightest[parent].inset
       wanted = if nodes[parent].is_fork { steps.wide - steps.narrow } else { 0 }
       widened.inset += min(spent + wanted, slack[parent])
@@ -98,9 +99,9 @@ pub fn indent(nodes: [Node], screen: Size, steps: Steps) -> List<Indent> {
 pub spec fn follow_the_rules(nodes: [Node], indents: [Indent], screen: Int, steps: Steps) -> Bool {
   indents.size <= nodes.size and every at, each in indents {
     has_room(nodes[at], each.inset, screen) and match nodes[at].parent {
-      none => each.inset == 0 and not each.is_moved
+      none => each.inset == 0 and not each.restarts
       some(parent) => parent < at
-        and if each.is_moved {
+        and if each.restarts {
           each.inset == 0
         } else if nodes[parent].is_fork {
           steps.narrow <= each.inset - indents[parent].inset <= steps.wide
@@ -116,7 +117,7 @@ pub spec fn move_only_for_room(nodes: [Node], indents: [Indent], screen: Int, na
   indents.size <= nodes.size and every at, each in indents {
     if nodes[at].parent is some(parent) {
       parent < at
-        and each.is_moved == not has_room(
+        and each.restarts == not has_room(
           nodes[at],
           least_inset(nodes, parent, screen, narrow)
             + if nodes[parent].is_fork { narrow } else { 0 },
@@ -143,7 +144,7 @@ pub spec fn least_inset(nodes: [Node], at: Int, screen: Int, narrow: Int) -> Int
 pub spec fn are_lined_up(nodes: [Node], indents: [Indent]) -> Bool {
   indents.size <= nodes.size and every a, one in indents {
     every b, other in indents {
-      if nodes[a].parent == nodes[b].parent and one.is_moved == other.is_moved {
+      if nodes[a].parent == nodes[b].parent and one.restarts == other.restarts {
         one.inset == other.inset
       }
     }
@@ -156,7 +157,7 @@ pub spec fn are_widest(nodes: [Node], indents: [Indent], screen: Int, steps: Ste
     if nodes[at].parent is some(parent)
         and parent < at
         and nodes[parent].is_fork
-        and not each.is_moved {
+        and not each.restarts {
       each.inset == indents[parent].inset + steps.wide
         or not replies_have_room(nodes, indents, screen, steps.narrow, parent, each.inset + 1)
     }
@@ -192,7 +193,7 @@ pub spec fn replies_have_room(
 pub spec fn stays_with(nodes: [Node], indents: [Indent], at: Int, parent: Int) -> Bool {
   0 <= parent < at < indents.size
     and tree.parent_of(nodes, at) == parent
-    and not indents[at].is_moved
+    and not indents[at].restarts
 }
 
 spec fn has_room(node: Node, inset: Int, screen: Int) -> Bool {
@@ -208,10 +209,10 @@ spec fn parents_come_first(nodes: [Node]) -> Bool {
 spec fn are_tightest(nodes: [Node], indents: [Indent], screen: Int, narrow: Int) -> Bool {
   indents.size <= nodes.size and every at, each in indents {
     has_room(nodes[at], each.inset, screen) and match nodes[at].parent {
-      none => each.inset == 0 and not each.is_moved
+      none => each.inset == 0 and not each.restarts
       some(parent) => parent < at
         and each.inset
-          == if each.is_moved {
+          == if each.restarts {
             0
           } else {
             indents[parent].inset + if nodes[parent].is_fork { narrow } else { 0 }
@@ -229,7 +230,7 @@ spec fn is_slack(
   start: Int,
 ) -> Bool {
   tightest.size == nodes.size and slack.size == nodes.size and every at, node in nodes {
-    if at >= start and node.parent is some(parent) and parent < at and not tightest[at].is_moved {
+    if at >= start and node.parent is some(parent) and parent < at and not tightest[at].restarts {
       slack[parent] <= slack[at] and has_room(node, tightest[at].inset + slack[parent], screen)
     }
   }

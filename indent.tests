@@ -3,7 +3,7 @@ import ./tree { Item, Tree }
 // The insets in reading order, where a moved node's is none. Each item is a parent and a min_width.
 fn insets(items: [(Size?, Size)], screen: Size, steps: Steps = Steps {}) -> List<Size?> {
   nodes = Tree.new(items.map(((parent, min_width)) => Item { parent, min_width })).nodes
-  indent(nodes, screen, steps).map(each => if each.is_moved { none } else { some(each.inset) })
+  indent(nodes, screen, steps).map(each => if each.restarts { none } else { some(each.inset) })
 }
 
 // Three forks, each of which is the first reply to the one before.

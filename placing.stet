@@ -3,8 +3,8 @@
 part of deepthreads
 
 // A layout whose `places` are in the order of the nodes, and not yet of the items. For the proofs,
-// `owners` has a node for each row: the one that it shows, or the first that it stands in for.
-data Placed { views: List<View>, places: List<Place>, owners: ProofOnly<List<List<Size>>> }
+// `row_nodes` has a node for each row: the one that it shows, or the first that it stands in for.
+data Placed { views: List<View>, places: List<Place>, row_nodes: ProofOnly<List<List<Size>>> }
 
 fn place_nodes(
   nodes: [Node],
@@ -22,13 +22,13 @@ fn place_nodes(
 
   var views: List<View> = [View { rows: [], opened_from: none }]
   var places = List<Place>()
-  spec var owners: List<List<Size>> = [[]]
+  spec var row_nodes: List<List<Size>> = [[]]
   for at, node in nodes {
-    spec draft = Draft { nodes, indents, is_hidden, views, places, owners }
+    spec draft = Draft { nodes, indents, is_hidden, views, places, row_nodes }
 
     invariant places.size == at and rows_end_at_edge(views, screen)
     invariant draft.nodes_have_rows(), draft.nodes_are_joined(), draft.nodes_link_back(near_rows)
-    invariant draft.owners_are_in_order(), draft.rows_have_owners(), draft.nodes_own_rows()
+    invariant draft.rows_are_in_order(), draft.rows_have_nodes(), draft.nodes_start_rows()
     invariant draft.views_start_with_runs(), draft.links_describe_runs()
     invariant draft.fold_rows_describe_rest()
     invariant draft.rows_have_rails()
@@ -43,7 +43,7 @@ fn place_nodes(
       } else {
         row = fold_row(nodes, at, parent, views[home.view].rows[home.row])
         places.push(add_row(edit views, home.view, row))
-        spec owners = owners.with_item_at(home.view, owners[home.view] + [at])
+        spec row_nodes = row_nodes.with_item_at(home.view, row_nodes[home.view] + [at])
       }
 
       continue
@@ -51,9 +51,9 @@ fn place_nodes(
 
     var view: Size = 0
     if node.parent is some(parent) {
-      if not indents[at].is_moved {
+      if not indents[at].restarts {
         view = places[parent].view
-      } else if node.previous_sibling is some(sibling) and indents[sibling].is_moved {
+      } else if node.previous_sibling is some(sibling) and indents[sibling].restarts {
         view = places[sibling].view
       } else {
         view = views.size
@@ -61,12 +61,12 @@ fn place_nodes(
         link = link_row(nodes, indents, is_hidden, at, views[home.view].rows[home.row], view)
         opened_from = add_row(edit views, home.view, link)
         views.push(View { rows: [], opened_from })
-        spec owners = owners.with_item_at(home.view, owners[home.view] + [at]) + [[]]
+        spec row_nodes = row_nodes.with_item_at(home.view, row_nodes[home.view] + [at]) + [[]]
       }
     }
 
     var rails = Rails { passing: [], incoming: none, has_outgoing: node.end > at + 1 }
-    if node.parent is some(parent) and not indents[at].is_moved {
+    if node.parent is some(parent) and not indents[at].restarts {
       parent_row = views[view].rows[places[parent].row]
       rails.incoming = parent_row.inset
       rails.passing.extend(parent_row.rails.passing)
@@ -82,10 +82,10 @@ fn place_nodes(
     inset = indents[at].inset
     row = Row { content: :item(node.item), inset, width: screen - inset, rails, back_link }
     places.push(add_row(edit views, view, row))
-    spec owners = owners.with_item_at(view, owners[view] + [at])
+    spec row_nodes = row_nodes.with_item_at(view, row_nodes[view] + [at])
   }
 
-  Placed { views, places, owners: proof_only(owners) }
+  Placed { views, places, row_nodes: proof_only(row_nodes) }
 }
 
 fn is_distant(parent: Place, reply: Place, near_rows: Size) -> Bool {
@@ -119,7 +119,7 @@ fn link_row(
 
   var last = first, replies = 1
   while tree.next_sibling(nodes, nodes[last]) is some(next)
-      and indents[next].is_moved
+      and indents[next].restarts
       and not is_hidden[next] {
     decreases nodes.size - last
     invariant first <= last < nodes.size

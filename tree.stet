@@ -40,8 +40,8 @@ pub data Tree { nodes: List<Node>, positions: List<Size> }
 // the end of a list and for the top level, whose list starts at the last entry of `first`.
 data Replies { first: List<Size>, next: List<Size> }
 
-fn link_replies(items: [Item]) -> Replies fails NotATree {
-  claim if succeeds { has_all_parents(items) and are_linked(items, result, 0) }
+fn list_replies(items: [Item]) -> Replies fails NotATree {
+  claim if succeeds { has_all_parents(items) and are_listed(items, result, 0) }
   claim if fails problem {
     problem is :missing_parent(_) and is_at_fault(items, problem)
   }
@@ -53,9 +53,9 @@ fn link_replies(items: [Item]) -> Replies fails NotATree {
   var first = List<Size>.filled(items.size + 1, items.size)
   var next = List<Size>.filled(items.size, items.size)
   for item in reverse 0..items.size {
-    owner = items[item].parent else items.size
-    next[item] = first[owner]
-    first[owner] = item
+    list = items[item].parent else items.size
+    next[item] = first[list]
+    first[list] = item
   }
 
   Replies { first, next }
@@ -74,26 +74,26 @@ pub fn Tree.new(items: [Item]) -> Tree fails NotATree {
 
   claim if fails problem { is_at_fault(items, problem) }
 
-  replies = link_replies(items)
+  replies = list_replies(items)
   var waiting = copy replies.first
   var nodes = List<Node>(), positions = List<Size>.filled(items.size, 0)
   var open: Size? = none              // The node whose replies are being listed.
   var previous_sibling: Size? = none  // The latest of those replies.
   loop {
     decreases (waiting.sum(item => items.size - item), if open is some(at) { at + 1 } else { 0 })
-    invariant every owner, item in waiting {
-      item == items.size or (item < items.size and owner_of(items, item) == owner)
+    invariant every list, item in waiting {
+      item == items.size or (item < items.size and list_of(items, item) == list)
     }
 
     // An item has a node exactly when its parent's list has moved past it.
     invariant every at, node in nodes {
       stands_for_item(items, nodes, at)
         and positions[node.item] == at
-        and node.item < waiting[owner_of(items, node.item)]
+        and node.item < waiting[list_of(items, node.item)]
     }
 
     invariant every item in 0..items.size {
-      if item < waiting[owner_of(items, item)] {
+      if item < waiting[list_of(items, item)] {
         positions[item] < nodes.size and nodes[positions[item]].item == item
       }
     }
@@ -125,10 +125,10 @@ pub fn Tree.new(items: [Item]) -> Tree fails NotATree {
     invariant every at, node in nodes { comes_next(nodes, node.parent, node.previous_sibling, at) }
     invariant keeps_sibling_order(nodes)
 
-    owner = if open is some(at) { nodes[at].item } else { items.size }
-    item = waiting[owner]
+    list = if open is some(at) { nodes[at].item } else { items.size }
+    item = waiting[list]
     if item < items.size {
-      waiting[owner] = replies.next[item]
+      waiting[list] = replies.next[item]
       first_reply = replies.first[item]
       is_fork = first_reply < items.size and replies.next[first_reply] < items.size
       at = nodes.size

@@ -53,13 +53,13 @@ fn author_of(comments: [Comment], origin: Origin) -> Text {
   }
 }
 
-fn label(comments: [Comment], thread: Cleared, row: Row) -> Text {
+fn label(comments: [Comment], cleared: Cleared, row: Row) -> Text {
   match row.content {
     :item(item) => {
-      :comment(at) = thread.origins[item] else return deleted_label
+      :comment(at) = cleared.origins[item] else return deleted_label
       Comment { author, text, .. } = comments[at]
-      if row.back_link is not none and thread.items[item].parent is some(parent) {
-        "{author} (to {author_of(comments, thread.origins[parent])}): {text}"
+      if row.back_link is not none and cleared.items[item].parent is some(parent) {
+        "{author} (to {author_of(comments, cleared.origins[parent])}): {text}"
       } else {
         "{author}: {text}"
       }
@@ -71,17 +71,17 @@ fn label(comments: [Comment], thread: Cleared, row: Row) -> Text {
 
 fn draw(comments: [Comment], width: Size, folds: [Fold] = [], deleted: [Size] = []) -> List<Text> {
   items = deepthreads.items_of(comments, each => each.id, each => each.answers, _ => min_width)
-  thread = deepthreads.clear_deleted(items, deleted)
-  thread_folds = folds.filter_map(fold => Fold { ..fold, item: try thread.positions[fold.item] })
+  cleared = deepthreads.clear_deleted(items, deleted)
+  cleared_folds = folds.filter_map(fold => Fold { ..fold, item: try cleared.positions[fold.item] })
   var lines = List<Text>()
-  for index, view in deepthreads.lay_out_folded(thread.items, thread_folds, width).views {
+  for index, view in deepthreads.lay_out_folded(cleared.items, cleared_folds, width).views {
     if view.opened_from is some(link) {
       lines.push("")
       lines.append(drawing.wrap("View {index}, from view {link.view}", width))
     }
 
     for row in view.rows {
-      lines.append(drawing.draw_row(row, label(comments, thread, row)))
+      lines.append(drawing.draw_row(row, label(comments, cleared, row)))
     }
   }
 

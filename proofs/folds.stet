@@ -27,7 +27,7 @@ proof fn hidden_node_is_behind_row(draft: Draft, at: Int) {
 
   require draft.is_of_tree() and draft.hides(at)
 
-  spec first = draft.owner_at(draft.places[at].view, draft.places[at].row)
+  spec first = draft.node_at(draft.places[at].view, draft.places[at].row)
   spec folded = tree.parent_of(nodes, first)
   claim draft.starts_fold(first) and 0 <= folded < first <= at < nodes[folded].end
 
@@ -92,7 +92,7 @@ proof fn fold_row_counts_its_items(
   claim folded.items == items_placed_at(layout, view, row)
   claim counts_hidden_replies(items, layout, folded, view, row)
 
-  spec (first, end) = (draft.owner_at(view, row), draft.node_after(view, row))
+  spec (first, end) = (draft.node_at(view, row), draft.node_after(view, row))
   spec all = range_list(0, items.size)
   prove every item in 0..items.size {
     has_place(layout, item, view, row) == is_between(thread, item, first, end)
@@ -155,7 +155,7 @@ spec fn rows_follow_indents(thread: Tree, indents: [Indent], layout: Layout) -> 
         row.inset == indents[at].inset
           and row.rails.passing == rails_passing(nodes, indents, at)
           and row.rails.has_outgoing == (nodes[at].end > at + 1)
-          and if 0 <= parent < at and not indents[at].is_moved {
+          and if 0 <= parent < at and not indents[at].restarts {
             row.rails.incoming == indents[parent].inset
           } else {
             row.rails.incoming is none

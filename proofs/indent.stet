@@ -31,11 +31,11 @@ spec fn spend_all_slack(
     and tightest.size == nodes.size
     and slack.size == nodes.size
     and every at, each in indents {
-      each.is_moved == tightest[at].is_moved
+      each.restarts == tightest[at].restarts
         and if nodes[at].parent is some(parent)
             and parent < at
             and nodes[parent].is_fork
-            and not each.is_moved {
+            and not each.restarts {
               each.inset == indents[parent].inset + wide
                 or each.inset == tightest[at].inset + slack[parent]
             }
@@ -53,7 +53,7 @@ proof fn room_allows_shift(
 ) {
   require tightest.size == nodes.size and indents.size == nodes.size and 0 <= parent < nodes.size
   require are_tightest(nodes, tightest, screen, narrow)
-  require every at, each in indents { each.is_moved == tightest[at].is_moved }
+  require every at, each in indents { each.restarts == tightest[at].restarts }
 
   spec inset = tightest[parent].inset + shift + if nodes[parent].is_fork { narrow } else { 0 }
   claim if replies_have_room(nodes, indents, screen, narrow, parent, inset) {
@@ -88,7 +88,7 @@ proof fn spent_slack_is_widest(
   prove every at, each in indents {
     if nodes[at].parent is some(parent)
         and nodes[parent].is_fork
-        and not each.is_moved
+        and not each.restarts
         and each.inset != indents[parent].inset + steps.wide {
       not replies_have_room(nodes, indents, screen, steps.narrow, parent, each.inset + 1)
     }

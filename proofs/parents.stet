@@ -8,7 +8,7 @@ spec fn Draft.forks_are_indented(self) -> Bool {
     if node.parent is some(parent) {
       parent < at
         and (at == parent + 1 or @nodes[parent].is_fork)
-        and (@indents[at].is_moved
+        and (@indents[at].restarts
           or @indents[at].inset
             >= @indents[parent].inset + if @nodes[parent].is_fork { 1 } else { 0 })
     }
@@ -82,7 +82,7 @@ proof fn nothing_interrupts_rail(draft: Draft, at: Int) {
   claim draft.hangs_from_parent(at)
 
   if nodes[at].parent is some(parent) and not draft.hides(parent) {
-    spec last = if draft.hides(at) { draft.owner_at(places[at].view, places[at].row) } else { at }
+    spec last = if draft.hides(at) { draft.node_at(places[at].view, places[at].row) } else { at }
     prove every other, place in places {
       if parent < other < last and not draft.hides(other) and place.view == places[parent].view {
         indents[other].inset > indents[parent].inset

@@ -9,7 +9,7 @@ spec data Draft {
   is_hidden: List<Bool>,
   views: List<View>,
   places: List<Place>,
-  owners: List<List<Size>>,
+  row_nodes: List<List<Size>>,
 }
 
 spec fn draft_of(nodes: [Node], indents: [Indent], is_hidden: [Bool], placed: Placed) -> Draft {
@@ -19,7 +19,7 @@ spec fn draft_of(nodes: [Node], indents: [Indent], is_hidden: [Bool], placed: Pl
     is_hidden,
     views: placed.views,
     places: placed.places,
-    owners: placed.owners,
+    row_nodes: placed.row_nodes,
   }
 }
 
@@ -29,7 +29,7 @@ spec fn can_place(nodes: [Node], indents: [Indent], is_hidden: [Bool], screen: I
     and tree.has_exact_branches(nodes)
     and folding.hides_to_end_of_branch(nodes, is_hidden)
     and every at, each in indents {
-      each.inset <= screen and (nodes[at].parent is not none or not each.is_moved)
+      each.inset <= screen and (nodes[at].parent is not none or not each.restarts)
     }
 }
 
@@ -39,9 +39,9 @@ spec fn Draft.is_complete(self) -> Bool {
     and folding.hides_to_end_of_branch(@nodes, @is_hidden)
     and @nodes_have_rows()
     and @nodes_are_joined()
-    and @owners_are_in_order()
-    and @rows_have_owners()
-    and @nodes_own_rows()
+    and @rows_are_in_order()
+    and @rows_have_nodes()
+    and @nodes_start_rows()
     and @views_start_with_runs()
     and @links_describe_runs()
     and @fold_rows_describe_rest()
@@ -66,7 +66,7 @@ spec fn Draft.nodes_have_rows(self) -> Bool {
 spec fn Draft.nodes_are_joined(self) -> Bool {
   @places.size <= @nodes.size and @places.size <= @indents.size and every at, place in @places {
     row_at(@views, place) is some(row) and match @nodes[at].parent {
-      none => place.view == 0 and row.rails.incoming is none and not @indents[at].is_moved
+      none => place.view == 0 and row.rails.incoming is none and not @indents[at].restarts
       some(parent) => parent < at
         and if @hides(parent) {
           place == @places[parent]
@@ -75,8 +75,8 @@ spec fn Draft.nodes_are_joined(self) -> Bool {
             and place.row > @places[parent].row
             and row.rails.incoming == @indents[parent].inset
             and row.inset == @indents[parent].inset
-            and tree.parent_of(@nodes, @owner_at(place.view, place.row)) == parent
-        } else if @indents[at].is_moved {
+            and tree.parent_of(@nodes, @node_at(place.view, place.row)) == parent
+        } else if @indents[at].restarts {
           place.view > @places[parent].view
             and row.rails.incoming is none
             and opener_of(@views, place.view) is some(link)
@@ -102,20 +102,20 @@ spec fn Draft.nodes_link_back(self, near_rows: Int) -> Bool {
   }
 }
 
-spec fn Draft.owners_are_in_order(self) -> Bool {
-  @owners.size == @views.size and every view, owners in @owners {
-    owners.size == @views[view].rows.size and every a, first in owners {
-      first < @places.size and every b, second in owners {
+spec fn Draft.rows_are_in_order(self) -> Bool {
+  @row_nodes.size == @views.size and every view, listed in @row_nodes {
+    listed.size == @views[view].rows.size and every a, first in listed {
+      first < @places.size and every b, second in listed {
         if a < b { first < second }
       }
     }
   }
 }
 
-spec fn Draft.rows_have_owners(self) -> Bool {
+spec fn Draft.rows_have_nodes(self) -> Bool {
   every view_index, view in @views {
     every row_index, row in view.rows {
-      at = @owner_at(view_index, row_index)
+      at = @node_at(view_index, row_index)
       0 <= at < @places.size and match row.content {
         :item(_) => is_at(@places[at], view_index, row_index)
         :continuation(link) => starts_run(@nodes, @indents, @is_hidden, at)
@@ -131,14 +131,14 @@ spec fn Draft.rows_have_owners(self) -> Bool {
   }
 }
 
-spec fn Draft.nodes_own_rows(self) -> Bool {
+spec fn Draft.nodes_start_rows(self) -> Bool {
   @places.size <= @nodes.size and every at, place in @places {
-    (@owner_at(place.view, place.row) == at) == (not @hides(at) or @starts_fold(at))
+    (@node_at(place.view, place.row) == at) == (not @hides(at) or @starts_fold(at))
       and if starts_run(@nodes, @indents, @is_hidden, at) {
         place.row == 0
           and place.view < @views.size
           and @views[place.view].opened_from is some(link)
-          and @owner_at(link.view, link.row) == at
+          and @node_at(link.view, link.row) == at
       } else if is_moved(@indents, @is_hidden, at) {
         @nodes[at].previous_sibling is some(sibling)
           and sibling < at
@@ -153,7 +153,7 @@ spec fn Draft.nodes_own_rows(self) -> Bool {
 
 spec fn Draft.views_start_with_runs(self) -> Bool {
   @views.size > 0 and @views[0].opened_from is none and every view in 1..@views.size {
-    first = @owner_at(view, 0)
+    first = @node_at(view, 0)
     0 <= first < @places.size
       and @places[first].view == view
       and starts_run(@nodes, @indents, @is_hidden, first)
@@ -161,14 +161,14 @@ spec fn Draft.views_start_with_runs(self) -> Bool {
 }
 
 spec fn Draft.views_start_in_order(self) -> Bool {
-  every view in 2..@views.size { @owner_at(view - 1, 0) < @owner_at(view, 0) }
+  every view in 2..@views.size { @node_at(view - 1, 0) < @node_at(view, 0) }
 }
 
 spec fn Draft.links_describe_runs(self) -> Bool {
   every view_index, view in @views {
     every row_index, row in view.rows {
       if row.content is :continuation(_) {
-        describes_run(@nodes, @indents, @is_hidden, @owner_at(view_index, row_index), row)
+        describes_run(@nodes, @indents, @is_hidden, @node_at(view_index, row_index), row)
       }
     }
   }
@@ -177,9 +177,7 @@ spec fn Draft.links_describe_runs(self) -> Bool {
 spec fn Draft.fold_rows_describe_rest(self) -> Bool {
   every view_index, view in @views {
     every row_index, row in view.rows {
-      if row.content is :fold(_) {
-        describes_rest(@nodes, @owner_at(view_index, row_index), row)
-      }
+      if row.content is :fold(_) { describes_rest(@nodes, @node_at(view_index, row_index), row) }
     }
   }
 }
@@ -187,7 +185,7 @@ spec fn Draft.fold_rows_describe_rest(self) -> Bool {
 spec fn Draft.rows_have_rails(self) -> Bool {
   every view_index, view in @views {
     every row_index, row in view.rows {
-      at = @owner_at(view_index, row_index)
+      at = @node_at(view_index, row_index)
       parent = tree.parent_of(@nodes, at)
       0 <= at < @nodes.size and match row.content {
         :item(_) => row.rails.passing == rails_passing(@nodes, @indents, at)
@@ -206,7 +204,7 @@ spec fn rails_passing(nodes: [Node], indents: [Indent], at: Int) -> [Size] {
   decreases max(at, 0)
 
   parent = tree.parent_of(nodes, at)
-  if not 0 <= parent < at or at >= indents.size or indents[at].is_moved { return [] }
+  if not 0 <= parent < at or at >= indents.size or indents[at].restarts { return [] }
   inherited = rails_passing(nodes, indents, parent)
   if tree.parent_of(nodes, nodes[at].end) == parent {
     inherited + [indents[parent].inset]
@@ -215,8 +213,12 @@ spec fn rails_passing(nodes: [Node], indents: [Indent], at: Int) -> [Size] {
   }
 }
 
-spec fn Draft.owner_at(self, view: Int, row: Int) -> Int {
-  if 0 <= view < @owners.size and 0 <= row < @owners[view].size { @owners[view][row] } else { -1 }
+spec fn Draft.node_at(self, view: Int, row: Int) -> Int {
+  if 0 <= view < @row_nodes.size and 0 <= row < @row_nodes[view].size {
+    @row_nodes[view][row]
+  } else {
+    -1
+  }
 }
 
 spec fn Draft.hides(self, at: Int) -> Bool { 0 <= at < @is_hidden.size and @is_hidden[at] }
@@ -305,9 +307,10 @@ proof fn no_siblings_between(nodes: [Node], first: Int, start: Int, end: Int) {
   if end > start { no_siblings_between(nodes, first, start, end - 1) }
 }
 
-// A hidden node doesn't move, since its fold row is in the folded item's view.
+// A node that restarts moves to another view, unless it's hidden. Its place is then a fold row,
+// which is in the folded item's view.
 spec fn is_moved(indents: [Indent], is_hidden: [Bool], at: Int) -> Bool {
-  0 <= at < indents.size and indents[at].is_moved and at < is_hidden.size and not is_hidden[at]
+  0 <= at < indents.size and indents[at].restarts and at < is_hidden.size and not is_hidden[at]
 }
 
 // Whether `layout` is the finished draft of `items`, with its places put in their order.

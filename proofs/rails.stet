@@ -48,7 +48,7 @@ proof fn rails_enter_row(draft: Draft, view: Int, index: Int) {
   require draft.is_of_tree() and draft.forks_are_indented() and draft.rows_have_rails()
   require 0 <= view < draft.views.size and 0 <= index < draft.views[view].rows.size
 
-  spec (row, at) = (draft.views[view].rows[index], draft.owner_at(view, index))
+  spec (row, at) = (draft.views[view].rows[index], draft.node_at(view, index))
   claim rails_above(row) == draft.rails_down_to(view, at)
   claim has_clear_rails(row)
 
@@ -60,7 +60,7 @@ proof fn rails_leave_row(draft: Draft, view: Int, index: Int) {
   require draft.is_of_tree() and draft.rows_have_rails()
   require 0 <= view < draft.views.size and 0 <= index < draft.views[view].rows.size
 
-  spec (row, at) = (draft.views[view].rows[index], draft.owner_at(view, index))
+  spec (row, at) = (draft.views[view].rows[index], draft.node_at(view, index))
   spec next = draft.node_after(view, index)
   claim rails_below(row) == draft.rails_down_to(view, next)
 
@@ -96,7 +96,7 @@ proof fn view_is_joined_up(draft: Draft, view: Int) {
   no_rail_leaves_view(draft, view)
   prove every index, row in rows {
     has_clear_rails(row)
-      and rails_above(row) == draft.rails_down_to(view, draft.owner_at(view, index))
+      and rails_above(row) == draft.rails_down_to(view, draft.node_at(view, index))
   } by {
     rails_enter_row(draft, view, index)
   }

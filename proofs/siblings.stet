@@ -9,7 +9,7 @@ proof fn run_shares_view(draft: Draft, at: Int, sibling: Int) {
 
   require draft.is_of_tree() and is_moved(draft.indents, draft.is_hidden, at)
 
-  spec first = draft.owner_at(places[at].view, 0)
+  spec first = draft.node_at(places[at].view, 0)
   claim 0 <= first <= at and nodes[first].parent == nodes[at].parent
   claim if first <= sibling <= at and nodes[sibling].parent == nodes[at].parent {
     is_moved(draft.indents, draft.is_hidden, sibling) and places[sibling].view == places[at].view

@@ -6,42 +6,43 @@ spec fn has_all_parents(items: [Item]) -> Bool {
   }
 }
 
-spec fn owner_of(items: [Item], item: Int) -> Int {
+// Which list of `Replies` an item belongs in: its parent's, or the top level's.
+spec fn list_of(items: [Item], item: Int) -> Int {
   if 0 <= item < items.size and items[item].parent is some(parent) { parent } else { items.size }
 }
 
 // Whether the lists hold just the items from `start` on, each in its parent's list, in order.
-spec fn are_linked(items: [Item], replies: Replies, start: Int) -> Bool {
+spec fn are_listed(items: [Item], replies: Replies, start: Int) -> Bool {
   replies.first.size == items.size + 1
     and replies.next.size == items.size
-    and (every owner, first in replies.first { is_next_reply(items, owner, start, first) })
+    and (every list, first in replies.first { is_next_reply(items, list, start, first) })
     and every item, next in replies.next {
-      if item >= start { is_next_reply(items, owner_of(items, item), item + 1, next) }
+      if item >= start { is_next_reply(items, list_of(items, item), item + 1, next) }
     }
 }
 
-spec fn is_next_reply(items: [Item], owner: Int, start: Int, next: Int) -> Bool {
+spec fn is_next_reply(items: [Item], list: Int, start: Int, next: Int) -> Bool {
   start <= next <= items.size
-    and (next == items.size or owner_of(items, next) == owner)
-    and every item in start..next { owner_of(items, item) != owner }
+    and (next == items.size or list_of(items, next) == list)
+    and every item in start..next { list_of(items, item) != list }
 }
 
 spec fn is_waiting(items: [Item], waiting: [Size], item: Int) -> Bool {
   0 <= item < items.size
-    and owner_of(items, item) < waiting.size
-    and item >= waiting[owner_of(items, item)]
+    and list_of(items, item) < waiting.size
+    and item >= waiting[list_of(items, item)]
 }
 
 // If the parent of each waiting item is waiting too, then their ancestors go on for ever.
 proof fn ancestors_never_end(items: [Item], waiting: [Size], start: Int, steps: Int) {
   require is_waiting(items, waiting, start)
   require every item in 0..items.size {
-    if is_waiting(items, waiting, item) { is_waiting(items, waiting, owner_of(items, item)) }
+    if is_waiting(items, waiting, item) { is_waiting(items, waiting, list_of(items, item)) }
   }
 
   claim not ancestors_end(items, start, steps)
 
   if steps >= 0 {
-    ancestors_never_end(items, waiting, owner_of(items, start), steps - 1)
+    ancestors_never_end(items, waiting, list_of(items, start), steps - 1)
   }
 }

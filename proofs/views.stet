@@ -6,7 +6,7 @@ part of deepthreads
 // A view has the nodes from its start to its end, apart from those behind its links and
 // fold rows.
 spec fn Draft.start_of(self, view: Int) -> Int {
-  if view == 0 { 0 } else { @owner_at(view, 0) }
+  if view == 0 { 0 } else { @node_at(view, 0) }
 }
 
 spec fn Draft.end_of(self, view: Int) -> Int {
@@ -95,7 +95,7 @@ proof fn node_is_within_view(draft: Draft, at: Int) {
 // The node that follows all those that a row stands for.
 spec fn Draft.node_after(self, view: Int, row: Int) -> Int {
   if 0 <= view < @views.size and 0 <= row < @views[view].rows.size {
-    @owner_at(view, row) + items_in(@views[view].rows[row])
+    @node_at(view, row) + items_in(@views[view].rows[row])
   } else {
     -1
   }
@@ -106,7 +106,7 @@ proof fn row_is_within_view(draft: Draft, view: Int, row: Int) {
     and 0 <= view < draft.views.size
     and 0 <= row < draft.views[view].rows.size
 
-  spec at = draft.owner_at(view, row)
+  spec at = draft.node_at(view, row)
   claim draft.start_of(view) <= at < draft.node_after(view, row) <= draft.end_of(view)
   claim draft.has_row_in(view, at)
 
@@ -119,12 +119,12 @@ proof fn row_is_within_view(draft: Draft, view: Int, row: Int) {
 }
 
 // Of the nodes behind a link or a fold row, only the first has a row in that view.
-proof fn link_hides_run(draft: Draft, view: Int, row: Int, hidden: Int) {
+proof fn only_first_node_has_row(draft: Draft, view: Int, row: Int, hidden: Int) {
   require draft.is_of_tree()
     and 0 <= view < draft.views.size
     and 0 <= row < draft.views[view].rows.size
 
-  spec (first, end) = (draft.owner_at(view, row), draft.node_after(view, row))
+  spec (first, end) = (draft.node_at(view, row), draft.node_after(view, row))
 
   require first < hidden < end
 
@@ -152,8 +152,8 @@ proof fn hidden_node_after_row_starts_fold(draft: Draft, view: Int, row: Int) {
   claim draft.starts_fold(next)
 
   hidden_node_is_behind_row(draft, next)
-  spec at = draft.owner_at(view, row)
-  spec first = draft.owner_at(draft.places[next].view, draft.places[next].row)
+  spec at = draft.node_at(view, row)
+  spec first = draft.node_at(draft.places[next].view, draft.places[next].row)
   prove at < next
   if first <= at {
     fold_hides_rest(draft, first, at)
@@ -182,7 +182,7 @@ proof fn next_node_has_row(draft: Draft, view: Int, row: Int) {
   row_is_within_view(draft, view, row)
   if draft.hides(next) { hidden_node_after_row_starts_fold(draft, view, row) }
   spec (start, end) = (draft.start_of(view), draft.end_of(view))
-  spec (at, parent) = (draft.owner_at(view, row), tree.parent_of(nodes, next))
+  spec (at, parent) = (draft.node_at(view, row), tree.parent_of(nodes, next))
   if parent < start {
     if view > 0 { run_is_no_earlier(draft, start, end, next) }
   } else {
@@ -214,7 +214,7 @@ proof fn rows_leave_no_gap(draft: Draft, view: Int, row: Int) {
   spec next = draft.node_after(view, row)
   claim next
     == if row + 1 < draft.views[view].rows.size {
-      draft.owner_at(view, row + 1)
+      draft.node_at(view, row + 1)
     } else {
       draft.end_of(view)
     }
@@ -224,8 +224,8 @@ proof fn rows_leave_no_gap(draft: Draft, view: Int, row: Int) {
 
   if row + 1 < draft.views[view].rows.size {
     row_is_within_view(draft, view, row + 1)
-    if draft.owner_at(view, row + 1) < next {
-      link_hides_run(draft, view, row, draft.owner_at(view, row + 1))
+    if draft.node_at(view, row + 1) < next {
+      only_first_node_has_row(draft, view, row, draft.node_at(view, row + 1))
     }
   }
 }
@@ -238,7 +238,7 @@ proof fn rows_add_up(draft: Draft, view: Int, count: Int) {
 
   require 0 <= count <= rows.size
 
-  spec next = if count < rows.size { draft.owner_at(view, count) } else { draft.end_of(view) }
+  spec next = if count < rows.size { draft.node_at(view, count) } else { draft.end_of(view) }
   claim start + rows[..count].sum(row => items_in(row)) == next
   claim rows[..count].count(row => row.rails.incoming is none)
     == siblings_before(draft.nodes, start, next)
@@ -250,7 +250,7 @@ proof fn rows_add_up(draft: Draft, view: Int, count: Int) {
     rows_add_up(draft, view, count - 1)
     rows_leave_no_gap(draft, view, count - 1)
     row_is_within_view(draft, view, count - 1)
-    spec at = draft.owner_at(view, count - 1)
+    spec at = draft.node_at(view, count - 1)
     run_is_no_earlier(draft, start, draft.end_of(view), at)
     if rows[count - 1].content is :item(_) {
       if is_moved(draft.indents, draft.is_hidden, at) { run_shares_view(draft, at, at) }
@@ -280,7 +280,7 @@ proof fn rows_above_add_up(draft: Draft, view: Int, index: Int) {
     and 0 <= view < draft.views.size
     and 0 <= index < draft.views[view].rows.size
 
-  claim draft.owner_at(view, index)
+  claim draft.node_at(view, index)
     == draft.start_of(view) + draft.views[view].rows[..index].sum(row => items_in(row))
 
   decreases index
