@@ -250,9 +250,10 @@ pub fn lay_out_folded(
   thread = Tree.new(items)
   is_hidden = folding.hidden_nodes(items, thread, folds)
   indents = indent.indent(thread.nodes, width, steps)
-  by_node = place_nodes(thread.nodes, indents, is_hidden, width, near_rows)
+  plan = Plan { nodes: thread.nodes, indents, is_hidden, screen: width, near_rows }
+  by_node = place_nodes(plan)
   places = thread.positions.map(at => by_node.places[at])
-  spec draft = draft_of(thread.nodes, indents, is_hidden, by_node)
+  spec draft = draft_of(plan, by_node)
   layout = Layout { views: take by_node.views, places }
   proof {
     steps_indent_forks(items, thread, draft, width, steps)

@@ -2,174 +2,218 @@
 
 part of deepthreads
 
+// What has been decided before any row is made. `indents` and `is_hidden` go by node.
+data Plan { nodes: [Node], indents: [Indent], is_hidden: [Bool], screen: Size, near_rows: Size }
+
+// A reply stays in its parent's view, moves to a continuation view, or is hidden by a fold.
+type Fate = stays | moves | hidden
+
+// Consecutive siblings with the same fate. If they move or are hidden, one row stands in for them.
+// With their branches, the `replies` come to `items`.
+data Group { replies: Size, items: Size, has_later_sibling: Bool }
+
 // A layout whose `places` are in the order of the nodes, and not yet of the items. For the proofs,
 // `row_nodes` has a node for each row: the one that it shows, or the first that it stands in for.
 data Placed { views: List<View>, places: List<Place>, row_nodes: ProofOnly<List<List<Size>>> }
 
-fn place_nodes(
-  nodes: [Node],
-  indents: [Indent],
-  is_hidden: [Bool],
-  screen: Size,
-  near_rows: Size,
-) -> Placed {
-  proved require can_place(nodes, indents, is_hidden, screen)
-  claim draft_of(nodes, indents, is_hidden, result).is_complete()
-  claim draft_of(nodes, indents, is_hidden, result).nodes_link_back(near_rows)
-  claim draft_of(nodes, indents, is_hidden, result).rows_have_rails()
-  claim draft_of(nodes, indents, is_hidden, result).views_start_in_order()
-  claim rows_end_at_edge(result.views, screen)
+// Gives each node a place: a row of its own, or the fold row that it's behind. The nodes are in
+// reading order, so a reply's parent and earlier siblings already have theirs, and each new row
+// goes at the bottom of its view.
+fn place_nodes(plan: Plan) -> Placed {
+  proved require can_place(plan)
+  claim has_placed(plan, result, plan.nodes.size)
 
-  var views: List<View> = [View { rows: [], opened_from: none }]
-  var places = List<Place>()
-  spec var row_nodes: List<List<Size>> = [[]]
-  for at, node in nodes {
-    spec draft = Draft { nodes, indents, is_hidden, views, places, row_nodes }
+  main_view = View { rows: [], opened_from: none }
+  var placed = Placed { views: [main_view], places: [], row_nodes: proof_only([[]]) }
+  for at, node in plan.nodes {
+    invariant has_placed(plan, placed, at)
 
-    invariant places.size == at and rows_end_at_edge(views, screen)
-    invariant draft.nodes_have_rows(), draft.nodes_are_joined(), draft.nodes_link_back(near_rows)
-    invariant draft.rows_are_in_order(), draft.rows_have_nodes(), draft.nodes_start_rows()
-    invariant draft.views_start_with_runs(), draft.links_describe_runs()
-    invariant draft.fold_rows_describe_rest()
-    invariant draft.rows_have_rails()
-    invariant draft.views_start_in_order()  // A view is added when its first node comes up.
-
-    if is_hidden[at] and node.parent is some(parent) {
-      home = places[parent]
-      if is_hidden[parent] {
-        places.push(home)
-      } else if node.previous_sibling is some(sibling) and is_hidden[sibling] {
-        places.push(places[sibling])
-      } else {
-        row = fold_row(nodes, at, parent, views[home.view].rows[home.row])
-        places.push(add_row(edit views, home.view, row))
-        spec row_nodes = row_nodes.with_item_at(home.view, row_nodes[home.view] + [at])
-      }
-
-      continue
-    }
-
-    var view: Size = 0
-    if node.parent is some(parent) {
-      if not indents[at].restarts {
-        view = places[parent].view
-      } else if node.previous_sibling is some(sibling) and indents[sibling].restarts {
-        view = places[sibling].view
-      } else {
-        view = views.size
-        home = places[parent]
-        link = link_row(nodes, indents, is_hidden, at, views[home.view].rows[home.row], view)
-        opened_from = add_row(edit views, home.view, link)
-        views.push(View { rows: [], opened_from })
-        spec row_nodes = row_nodes.with_item_at(home.view, row_nodes[home.view] + [at]) + [[]]
+    match node.parent {
+      none => placed.add_top_level(plan, at)
+      some(parent) => match plan.fate_of(at) {
+        :stays => placed.add_below_parent(plan, at, parent)
+        :moves => placed.add_to_continuation(plan, at, parent)
+        :hidden => placed.add_behind_fold_row(plan, at, parent)
       }
     }
-
-    var rails = Rails { passing: [], incoming: none, has_outgoing: node.end > at + 1 }
-    if node.parent is some(parent) and not indents[at].restarts {
-      parent_row = views[view].rows[places[parent].row]
-      rails.incoming = parent_row.inset
-      rails.passing.extend(parent_row.rails.passing)
-      if tree.next_sibling(nodes, node) is not none { rails.passing.push(parent_row.inset) }
-    }
-
-    var back_link: Place? = none
-    if node.parent is some(parent) {
-      here = Place { view, row: views[view].rows.size }
-      if is_distant(places[parent], here, near_rows) { back_link = places[parent] }
-    }
-
-    inset = indents[at].inset
-    row = Row { content: :item(node.item), inset, width: screen - inset, rails, back_link }
-    places.push(add_row(edit views, view, row))
-    spec row_nodes = row_nodes.with_item_at(view, row_nodes[view] + [at])
   }
 
-  Placed { views, places, row_nodes: proof_only(row_nodes) }
+  placed
 }
 
-fn is_distant(parent: Place, reply: Place, near_rows: Size) -> Bool {
-  parent.view != reply.view or reply.row - parent.row > near_rows
+fn Placed.add_top_level(edit self, plan: Plan, at: Size) {
+  proved require is_up_to(plan, self, at) and plan.nodes[at].parent is none
+  claim has_placed(plan, self, at + 1)
+
+  place = @add_row(0, at, plan.item_row(at))
+  @places.push(place)
+  proof check_each_rule(plan, old self, self)
 }
 
-fn add_row(edit views: List<View>, view: Size, take row: Row) -> Place {
-  place = Place { view, row: views[view].rows.size }
-  views[view].rows.push(row)
-  place
+// The reply hangs from its parent's rail. The rails that pass the parent pass the reply too, and so
+// does the parent's own if it goes on to a later sibling.
+fn Placed.add_below_parent(edit self, plan: Plan, at: Size, parent: Size) {
+  proved require is_up_to(plan, self, at) and plan.nodes[at].parent == parent
+  proved require plan.fate_of(at) == :stays
+  claim has_placed(plan, self, at + 1)
+
+  proof parent_row_has_rails(plan, self, parent)
+  home = @places[parent]
+  parent_row = @views[home.view].rows[home.row]
+  var passing = copy parent_row.rails.passing
+  if tree.next_sibling(plan.nodes, plan.nodes[at]) is not none { passing.push(parent_row.inset) }
+  prove passing == rails_passing(plan.nodes, plan.indents, at)
+
+  is_distant = @views[home.view].rows.size - home.row > plan.near_rows
+  back_link = if is_distant { some(home) } else { none }
+  place = @add_row(home.view, at, plan.item_row(at, back_link, parent_row.inset, passing))
+  @places.push(place)
+  proof check_each_rule(plan, old self, self)
 }
 
-// The row that stands in for the node `first`, and for the kept siblings that move along with it.
-fn link_row(
-  nodes: [Node],
-  indents: [Indent],
-  is_hidden: [Bool],
+// The first reply of a group opens the view, and the others follow it there.
+fn Placed.add_to_continuation(edit self, plan: Plan, at: Size, parent: Size) {
+  proved require is_up_to(plan, self, at) and plan.nodes[at].parent == parent
+  proved require plan.fate_of(at) == :moves
+  claim has_placed(plan, self, at + 1)
+
+  proof parent_row_has_rails(plan, self, parent)
+  view = match plan.previous_in_group(at) {
+    some(sibling) => @places[sibling].view
+    none => @open_view(plan, at, parent)
+  }
+
+  place = @add_row(view, at, plan.item_row(at, back_link: @places[parent]))
+  @places.push(place)
+  proof check_each_rule(plan, old self, self)
+}
+
+// Adds an empty view for the group that starts at `first`, and its link. Returns the view's number.
+fn Placed.open_view(edit self, plan: Plan, first: Size, parent: Size) -> Size {
+  proved require is_up_to(plan, self, first) and plan.nodes[first].parent == parent
+
+  group = plan.group_from(first)
+  link = Continuation { view: @views.size, replies: group.replies, items: group.items }
+  opened_from = @add_stand_in(first, parent, :continuation(link), group.has_later_sibling)
+  @views.push(View { rows: [], opened_from })
+  @row_nodes = proof_only(@row_nodes + [[]])
+  link.view
+}
+
+// The first reply that a fold hides adds the fold row, and all else that it hides shares that row.
+fn Placed.add_behind_fold_row(edit self, plan: Plan, at: Size, parent: Size) {
+  proved require is_up_to(plan, self, at) and plan.nodes[at].parent == parent
+  proved require plan.fate_of(at) == :hidden
+  claim has_placed(plan, self, at + 1)
+
+  place = if plan.is_hidden[parent] {
+    @places[parent]
+  } else if plan.previous_in_group(at) is some(sibling) {
+    @places[sibling]
+  } else {
+    group = plan.group_from(at)
+    folded = Folded { item: plan.nodes[parent].item, replies: group.replies, items: group.items }
+    @add_stand_in(at, parent, :fold(folded), group.has_later_sibling)
+  }
+
+  @places.push(place)
+  proof check_each_rule(plan, old self, self)
+}
+
+// A link or a fold row sits on its parent's rail, since there may be no room to indent it.
+fn Placed.add_stand_in(
+  edit self,
   first: Size,
-  parent_row: Row,
-  view: Size,
-) -> Row {
-  proved require first < nodes.size and indents.size == nodes.size and is_hidden.size == nodes.size
-  proved require tree.is_in_reading_order(nodes) and tree.has_exact_branches(nodes)
-  proved require nodes[first].parent is not none and is_moved(indents, is_hidden, first)
-  claim describes_run(nodes, indents, is_hidden, first, result)
-  claim result == row_on_rail(
-    result.content,
-    parent_row,
-    tree.parent_of(nodes, first + items_in(result)) == tree.parent_of(nodes, first),
-  )
+  parent: Size,
+  content: Content,
+  has_outgoing: Bool,
+) -> Place {
+  proved require parent < @places.size and row_at(@views, @places[parent]) is not none
+  proved require @row_nodes.size == @views.size
 
-  var last = first, replies = 1
-  while tree.next_sibling(nodes, nodes[last]) is some(next)
-      and indents[next].restarts
-      and not is_hidden[next] {
-    decreases nodes.size - last
-    invariant first <= last < nodes.size
-      and nodes[last].parent == nodes[first].parent
-      and is_moved(indents, is_hidden, last)
-    invariant are_in_run(nodes, indents, is_hidden, first, nodes[last].end)
-    invariant replies == siblings_before(nodes, first, last + 1)
-
-    proof no_siblings_between(nodes, first, last + 1, next)
-    last = next
-    replies += 1
-  }
-
-  proof no_siblings_between(nodes, first, last + 1, nodes[last].end)
-  link = Continuation { view, replies, items: nodes[last].end - first }
-  row_on_rail(:continuation(link), parent_row, tree.next_sibling(nodes, nodes[last]) is not none)
-}
-
-// The row that stands in for the node `first`, and for all that follows it in its parent's branch.
-fn fold_row(nodes: [Node], first: Size, parent: Size, parent_row: Row) -> Row {
-  proved require first < nodes.size and nodes[first].parent == parent
-  proved require tree.is_in_reading_order(nodes) and tree.has_exact_branches(nodes)
-  claim describes_rest(nodes, first, result)
-  claim result == row_on_rail(result.content, parent_row, false)
-
-  var last = first, replies = 1
-  while tree.next_sibling(nodes, nodes[last]) is some(next) {
-    decreases nodes.size - last
-    invariant first <= last < nodes.size and nodes[last].parent == parent
-    invariant replies == siblings_before(nodes, first, last + 1)
-
-    proof no_siblings_between(nodes, first, last + 1, next)
-    last = next
-    replies += 1
-  }
-
-  prove nodes[last].end == nodes[parent].end
-  proof no_siblings_between(nodes, first, last + 1, nodes[last].end)
-  folded = Folded { item: nodes[parent].item, replies, items: nodes[parent].end - first }
-  row_on_rail(:fold(folded), parent_row, false)
-}
-
-// A row that stands in for replies sits on their parent's rail, since there may be no room to
-// indent it.
-fn row_on_rail(content: Content, parent_row: Row, has_outgoing: Bool) -> Row {
-  Row {
+  home = @places[parent]
+  parent_row = @views[home.view].rows[home.row]
+  row = Row {
     content,
     inset: parent_row.inset,
     width: parent_row.width,
     rails: Rails { passing: parent_row.rails.passing, incoming: parent_row.inset, has_outgoing },
     back_link: none,
   }
+
+  @add_row(home.view, first, row)
+}
+
+fn Placed.add_row(edit self, view: Size, node: Size, take row: Row) -> Place {
+  proved require view < @views.size and @row_nodes.size == @views.size
+  claim keeps_rows(old self, self)
+
+  place = Place { view, row: @views[view].rows.size }
+  @views[view].rows.push(row)
+  @row_nodes = proof_only(@row_nodes.with_item_at(view, @row_nodes[view] + [node]))
+  place
+}
+
+// A node's own row. By default, nothing ties it to a parent.
+fn Plan.item_row(
+  self,
+  at: Size,
+  back_link: Place? = none,
+  incoming: Size? = none,
+  take passing: List<Size> = [],
+) -> Row {
+  node = @nodes[at]
+  inset = @indents[at].inset
+  rails = Rails { passing, incoming, has_outgoing: node.end > at + 1 }
+  Row { content: :item(node.item), inset, width: @screen - inset, rails, back_link }
+}
+
+fn Plan.fate_of(self, at: Size) -> Fate {
+  if @is_hidden[at] { :hidden } else if @indents[at].restarts { :moves } else { :stays }
+}
+
+fn Plan.previous_in_group(self, at: Size) -> Size? {
+  sibling = try @nodes[at].previous_sibling
+  if @fate_of(sibling) == @fate_of(at) { sibling } else { none }
+}
+
+// Walks along the siblings that share the fate of `first`. It's inline for speed, since a thread
+// may have a fold row for every other comment.
+inline fn Plan.group_from(self, first: Size) -> Group {
+  spec nodes = @nodes
+  spec parent = tree.parent_of(@nodes, first)
+
+  proved require can_place(self) and first < nodes.size and parent >= 0
+
+  claim result.replies == siblings_before(nodes, first, first + result.items)
+  claim result.has_later_sibling == (tree.parent_of(nodes, first + result.items) == parent)
+  claim if is_moved(@indents, @is_hidden, first) {
+    is_run(nodes, @indents, @is_hidden, first, first + result.items)
+  }
+
+  // A fold hides all of the replies after those that it keeps.
+  claim if @is_hidden[first] {
+    first + result.items == nodes[parent].end and not result.has_later_sibling
+  }
+
+  fate = @fate_of(first)
+  var last = first, replies = 1
+  while tree.next_sibling(@nodes, @nodes[last]) is some(next) and @fate_of(next) == fate {
+    decreases nodes.size - last
+    invariant first <= last < nodes.size and nodes[last].parent == nodes[first].parent
+    invariant @fate_of(last) == fate
+    invariant if fate == :moves {
+      are_in_run(nodes, @indents, @is_hidden, first, nodes[last].end)
+    }
+
+    invariant replies == siblings_before(nodes, first, last + 1)
+
+    proof no_siblings_between(nodes, first, last + 1, next)
+    last = next
+    replies += 1
+  }
+
+  proof no_siblings_between(nodes, first, last + 1, nodes[last].end)
+  has_later_sibling = tree.next_sibling(@nodes, @nodes[last]) is not none
+  Group { replies, items: @nodes[last].end - first, has_later_sibling }
 }

@@ -12,32 +12,116 @@ spec data Draft {
   row_nodes: List<List<Size>>,
 }
 
-spec fn draft_of(nodes: [Node], indents: [Indent], is_hidden: [Bool], placed: Placed) -> Draft {
+spec fn draft_of(plan: Plan, placed: Placed) -> Draft {
   Draft {
-    nodes,
-    indents,
-    is_hidden,
+    nodes: plan.nodes,
+    indents: plan.indents,
+    is_hidden: plan.is_hidden,
     views: placed.views,
     places: placed.places,
     row_nodes: placed.row_nodes,
   }
 }
 
-spec fn can_place(nodes: [Node], indents: [Indent], is_hidden: [Bool], screen: Int) -> Bool {
-  indents.size == nodes.size
-    and tree.is_in_reading_order(nodes)
-    and tree.has_exact_branches(nodes)
-    and folding.hides_to_end_of_branch(nodes, is_hidden)
-    and every at, each in indents {
-      each.inset <= screen and (nodes[at].parent is not none or not each.restarts)
+spec fn can_place(plan: Plan) -> Bool {
+  plan.indents.size == plan.nodes.size
+    and tree.is_in_reading_order(plan.nodes)
+    and tree.has_exact_branches(plan.nodes)
+    and folding.hides_to_end_of_branch(plan.nodes, plan.is_hidden)
+    and every at, each in plan.indents {
+      each.inset <= plan.screen and (plan.nodes[at].parent is not none or not each.restarts)
     }
+}
+
+// Whether the first `count` nodes have been placed by the rules.
+spec fn has_placed(plan: Plan, placed: Placed, count: Int) -> Bool {
+  draft = draft_of(plan, placed)
+  placed.places.size == count
+    and rows_end_at_edge(placed.views, plan.screen)
+    and draft.is_sound()
+    and draft.nodes_link_back(plan.near_rows)
+    and draft.rows_have_rails()
+    and draft.views_start_in_order()
+}
+
+// Whether `at` is the next node to place.
+spec fn is_up_to(plan: Plan, placed: Placed, at: Int) -> Bool {
+  can_place(plan) and has_placed(plan, placed, at) and at < plan.nodes.size
+}
+
+// One more node has been placed by the rules. The rows that were there still follow them, so only
+// the new ones have to be looked at. Each `require` is proved by itself where this is called, which
+// is far quicker than proving all of `has_placed` in one search.
+proof fn check_each_rule(plan: Plan, earlier: Placed, placed: Placed) {
+  spec draft = draft_of(plan, placed)
+
+  require draft_of(plan, earlier).rows_are_right(plan.screen) and keeps_rows(earlier, placed)
+  require earlier.places.is_prefix_of(placed.places)
+  require every view, each in placed.views {
+    every index, row in each.rows {
+      (view < earlier.views.size and index < earlier.views[view].rows.size)
+        or draft.row_is_right(row, view, index, plan.screen)
+    }
+  }
+
+  require draft.rows_are_in_order()
+  require draft.nodes_have_rows()
+  require draft.nodes_are_joined()
+  require draft.nodes_start_rows()
+  require draft.nodes_link_back(plan.near_rows)
+  require draft.views_start_with_runs()
+  require draft.views_start_in_order()
+
+  claim has_placed(plan, placed, placed.places.size)
+
+  prove draft.rows_are_right(plan.screen)
+}
+
+spec fn Draft.rows_are_right(self, screen: Int) -> Bool {
+  every view, each in @views {
+    every index, row in each.rows { @row_is_right(row, view, index, screen) }
+  }
+}
+
+// All that `has_placed` says of one row.
+spec fn Draft.row_is_right(self, row: Row, view: Int, index: Int, screen: Int) -> Bool {
+  at = @node_at(view, index)
+  row.inset + row.width == screen
+    and @row_has_node(row, view, index)
+    and @row_has_rails(row, at)
+    and (if row.content is :continuation(_) {
+      describes_run(@nodes, @indents, @is_hidden, at, row)
+    })
+    and if row.content is :fold(_) { describes_rest(@nodes, at, row) }
+}
+
+proof fn parent_row_has_rails(plan: Plan, placed: Placed, parent: Int) {
+  require has_placed(plan, placed, placed.places.size) and can_place(plan)
+  require 0 <= parent < placed.places.size and not plan.is_hidden[parent]
+  claim row_at(placed.views, placed.places[parent]) is some(row)
+    and row.rails.passing == rails_passing(plan.nodes, plan.indents, parent)
+}
+
+// Each row that was there is as it was, and so are its node and its view's link.
+spec fn keeps_rows(earlier: Placed, later: Placed) -> Bool {
+  earlier.views.size <= later.views.size
+    and earlier.row_nodes.size <= later.row_nodes.size
+    and (every view, each in earlier.views {
+      each.rows.is_prefix_of(later.views[view].rows)
+        and each.opened_from == later.views[view].opened_from
+    })
+    and every view, listed in earlier.row_nodes { listed.is_prefix_of(later.row_nodes[view]) }
 }
 
 spec fn Draft.is_complete(self) -> Bool {
   @places.size == @nodes.size
     and @indents.size == @nodes.size
     and folding.hides_to_end_of_branch(@nodes, @is_hidden)
-    and @nodes_have_rows()
+    and @is_sound()
+}
+
+spec fn Draft.is_sound(self) -> Bool {
+  @nodes_have_rows()
     and @nodes_are_joined()
     and @rows_are_in_order()
     and @rows_have_nodes()
@@ -113,21 +197,23 @@ spec fn Draft.rows_are_in_order(self) -> Bool {
 }
 
 spec fn Draft.rows_have_nodes(self) -> Bool {
-  every view_index, view in @views {
-    every row_index, row in view.rows {
-      at = @node_at(view_index, row_index)
-      0 <= at < @places.size and match row.content {
-        :item(_) => is_at(@places[at], view_index, row_index)
-        :continuation(link) => starts_run(@nodes, @indents, @is_hidden, at)
-          and row.back_link is none
-          and link.view == @places[at].view
-          and link.view < @views.size
-          and @views[link.view].opened_from is some(opener)
-          and is_at(opener, view_index, row_index)
-        :fold(_) =>
-          @starts_fold(at) and row.back_link is none and is_at(@places[at], view_index, row_index)
-      }
-    }
+  every view, each in @views {
+    every index, row in each.rows { @row_has_node(row, view, index) }
+  }
+}
+
+spec fn Draft.row_has_node(self, row: Row, view_index: Int, row_index: Int) -> Bool {
+  at = @node_at(view_index, row_index)
+  0 <= at < @places.size and match row.content {
+    :item(_) => is_at(@places[at], view_index, row_index)
+    :continuation(link) => starts_run(@nodes, @indents, @is_hidden, at)
+      and row.back_link is none
+      and link.view == @places[at].view
+      and link.view < @views.size
+      and @views[link.view].opened_from is some(opener)
+      and is_at(opener, view_index, row_index)
+    :fold(_) =>
+      @starts_fold(at) and row.back_link is none and is_at(@places[at], view_index, row_index)
   }
 }
 
@@ -183,19 +269,20 @@ spec fn Draft.fold_rows_describe_rest(self) -> Bool {
 }
 
 spec fn Draft.rows_have_rails(self) -> Bool {
-  every view_index, view in @views {
-    every row_index, row in view.rows {
-      at = @node_at(view_index, row_index)
-      parent = tree.parent_of(@nodes, at)
-      0 <= at < @nodes.size and match row.content {
-        :item(_) => row.rails.passing == rails_passing(@nodes, @indents, at)
-          and row.rails.has_outgoing == (@nodes[at].end > at + 1)
-        :continuation(link) => row.rails.passing == rails_passing(@nodes, @indents, parent)
-          and row.rails.has_outgoing == (tree.parent_of(@nodes, at + link.items) == parent)
-        :fold(_) => row.rails.passing == rails_passing(@nodes, @indents, parent)
-          and not row.rails.has_outgoing
-      }
-    }
+  every view, each in @views {
+    every index, row in each.rows { @row_has_rails(row, @node_at(view, index)) }
+  }
+}
+
+spec fn Draft.row_has_rails(self, row: Row, at: Int) -> Bool {
+  parent = tree.parent_of(@nodes, at)
+  0 <= at < @nodes.size and match row.content {
+    :item(_) => row.rails.passing == rails_passing(@nodes, @indents, at)
+      and row.rails.has_outgoing == (@nodes[at].end > at + 1)
+    :continuation(link) => row.rails.passing == rails_passing(@nodes, @indents, parent)
+      and row.rails.has_outgoing == (tree.parent_of(@nodes, at + link.items) == parent)
+    :fold(_) =>
+      row.rails.passing == rails_passing(@nodes, @indents, parent) and not row.rails.has_outgoing
   }
 }
 

@@ -42,6 +42,10 @@ proof fn siblings_stay_in_order(items: [Item], thread: Tree, draft: Draft, layou
     }
 
     if is_moved(draft.indents, draft.is_hidden, later) { run_shares_view(draft, later, earlier) }
+    prove is_read_before(layout, a, b) by {
+      cases is_moved(draft.indents, draft.is_hidden, earlier)
+      cases is_moved(draft.indents, draft.is_hidden, later)
+    }
   }
 }
 
