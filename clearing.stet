@@ -3,7 +3,7 @@
 part proofs/clearing
 part proofs/clearing_again
 
-import ./tree { Item, NotATree, Tree }
+import ./tree { Item, Tree }
 
 // What an item of a cleared thread stands for, by position in the caller's list. A `placeholder` is
 // a deleted comment that's only there for its replies to hang from. It's a case and not a flag, so
@@ -26,29 +26,13 @@ BadDeletion is Shown {
 pub fn clear(items: [Item], thread: Tree, deleted: [Size]) -> Cleared fails BadDeletion {
   proved require tree.is_tree_of(items, thread)
   claim if fails problem { is_first_bad_deletion(items, deleted, problem) }
-  claim if succeeds {
-    name_items(items, deleted) and positions_go_both_ways(items, result)
-  }
-
-  claim if succeeds { keeps_what_is_not_deleted(items, deleted, result) }
-  claim if succeeds {
-    marks_what_is_deleted(items, deleted, result) and items_remember_placeholders(result)
-  }
-
-  claim if succeeds {
-    keeps_order(result) and keeps_parents_and_widths(items, result)
-  }
-
-  claim if succeeds {
-    placeholders_lead_to_comments(result) and has_no_fault(result.items)
-  }
-
-  claim if succeeds and deletes_nothing(items, deleted) { changes_nothing(items, result) }
+  claim if succeeds { is_clearing(items, deleted, result) }
 
   is_deleted = mark_deleted(items, deleted)
   stays = mark_staying(items, thread, is_deleted)
   cleared = renumber(items, is_deleted, stays)
   proof {
+    tree.tree_has_no_fault(items, thread)
     cleared_has_no_fault(items, thread, cleared)
     placeholders_are_needed(items, thread, cleared)
   }
@@ -143,11 +127,21 @@ fn position_of(origin: Origin) -> Size {
 
 // The claims above are written in terms of these definitions, which are never compiled.
 
-pub spec fn has_no_fault(items: [Item]) -> Bool {
-  every problem: NotATree { not tree.is_at_fault(items, problem) }
+// All that clearing promises of its answer.
+pub spec fn is_clearing(items: [Item], deleted: [Size], cleared: Cleared) -> Bool {
+  name_items(items, deleted)
+    and positions_go_both_ways(items, cleared)
+    and keeps_what_is_not_deleted(items, deleted, cleared)
+    and marks_what_is_deleted(items, deleted, cleared)
+    and items_remember_placeholders(cleared)
+    and keeps_order(cleared)
+    and keeps_parents_and_widths(items, cleared)
+    and placeholders_lead_to_comments(cleared)
+    and tree.has_no_fault(cleared.items)
+    and if deletes_nothing(items, deleted) { changes_nothing(items, cleared) }
 }
 
-pub spec fn name_items(items: [Item], deleted: [Size]) -> Bool {
+spec fn name_items(items: [Item], deleted: [Size]) -> Bool {
   every item in deleted { item < items.size }
 }
 
@@ -163,7 +157,7 @@ spec fn counts_as_deleted(items: [Item], deleted: [Size], item: Int) -> Bool {
   0 <= item < items.size and (items[item].is_placeholder or any named in deleted { named == item })
 }
 
-pub spec fn deletes_nothing(items: [Item], deleted: [Size]) -> Bool {
+spec fn deletes_nothing(items: [Item], deleted: [Size]) -> Bool {
   deleted.is_empty() and every item in items { not item.is_placeholder }
 }
 
@@ -174,7 +168,7 @@ spec fn stands_for(origin: Origin) -> Size {
 }
 
 // `origins` and `positions` undo each other, so no item is there twice.
-pub spec fn positions_go_both_ways(items: [Item], cleared: Cleared) -> Bool {
+spec fn positions_go_both_ways(items: [Item], cleared: Cleared) -> Bool {
   cleared.origins.size == cleared.items.size
     and cleared.positions.size == items.size
     and (every at, origin in cleared.origins {
@@ -187,7 +181,7 @@ pub spec fn positions_go_both_ways(items: [Item], cleared: Cleared) -> Bool {
     }
 }
 
-pub spec fn keeps_what_is_not_deleted(items: [Item], deleted: [Size], cleared: Cleared) -> Bool {
+spec fn keeps_what_is_not_deleted(items: [Item], deleted: [Size], cleared: Cleared) -> Bool {
   cleared.positions.size == items.size and every item, position in cleared.positions {
     counts_as_deleted(items, deleted, item)
       or (position is some(at)
@@ -199,7 +193,7 @@ pub spec fn keeps_what_is_not_deleted(items: [Item], deleted: [Size], cleared: C
 }
 
 // A deleted item is never given as a `:comment`, and no other is given as a `:placeholder`.
-pub spec fn marks_what_is_deleted(items: [Item], deleted: [Size], cleared: Cleared) -> Bool {
+spec fn marks_what_is_deleted(items: [Item], deleted: [Size], cleared: Cleared) -> Bool {
   every origin in cleared.origins {
     match origin {
       :comment(item) => not counts_as_deleted(items, deleted, item)
@@ -209,13 +203,13 @@ pub spec fn marks_what_is_deleted(items: [Item], deleted: [Size], cleared: Clear
 }
 
 // The items say which of them are placeholders, as `origins` does.
-pub spec fn items_remember_placeholders(cleared: Cleared) -> Bool {
+spec fn items_remember_placeholders(cleared: Cleared) -> Bool {
   cleared.origins.size == cleared.items.size and every at, item in cleared.items {
     item.is_placeholder == (cleared.origins[at] is :placeholder(_))
   }
 }
 
-pub spec fn keeps_order(cleared: Cleared) -> Bool {
+spec fn keeps_order(cleared: Cleared) -> Bool {
   every a, one in cleared.origins {
     every b, other in cleared.origins {
       if a < b { stands_for(one) < stands_for(other) }
@@ -224,7 +218,7 @@ pub spec fn keeps_order(cleared: Cleared) -> Bool {
 }
 
 // Each item that remains has its minimum width, and answers the same item as before.
-pub spec fn keeps_parents_and_widths(items: [Item], cleared: Cleared) -> Bool {
+spec fn keeps_parents_and_widths(items: [Item], cleared: Cleared) -> Bool {
   cleared.origins.size == cleared.items.size and every at, item in cleared.items {
     own = stands_for(cleared.origins[at])
     own < items.size and item.min_width == items[own].min_width and match item.parent {
@@ -236,7 +230,7 @@ pub spec fn keeps_parents_and_widths(items: [Item], cleared: Cleared) -> Bool {
 }
 
 // Somewhere below each placeholder is a comment that isn't deleted.
-pub spec fn placeholders_lead_to_comments(cleared: Cleared) -> Bool {
+spec fn placeholders_lead_to_comments(cleared: Cleared) -> Bool {
   every at in 0..cleared.origins.size { leads_to_comment(cleared, at, cleared.positions.size) }
 }
 
@@ -251,7 +245,7 @@ spec fn leads_to_comment(cleared: Cleared, at: Int, steps: Int) -> Bool {
       }))
 }
 
-pub spec fn changes_nothing(items: [Item], cleared: Cleared) -> Bool {
+spec fn changes_nothing(items: [Item], cleared: Cleared) -> Bool {
   cleared.items == items
     and (every item, position in cleared.positions { position == item })
     and every at, origin in cleared.origins { origin is :comment(item) and item == at }

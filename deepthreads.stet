@@ -141,27 +141,15 @@ pub fn clear_deleted(items: [Item], deleted: [Size]) -> Cleared fails NotATree |
   claim never panics
   claim if fails NotATree(problem) { tree.is_at_fault(items, problem) }
   claim if fails BadDeletion(problem) {
-    clearing.has_no_fault(items) and clearing.is_first_bad_deletion(items, deleted, problem)
+    tree.has_no_fault(items) and clearing.is_first_bad_deletion(items, deleted, problem)
   }
 
   claim if succeeds {
-    clearing.has_no_fault(items) and clearing.name_items(items, deleted)
-  }
-
-  claim if succeeds { clearing.positions_go_both_ways(items, result) }
-  claim if succeeds { clearing.keeps_what_is_not_deleted(items, deleted, result) }
-  claim if succeeds { clearing.marks_what_is_deleted(items, deleted, result) }
-  claim if succeeds { clearing.items_remember_placeholders(result) }
-  claim if succeeds { clearing.keeps_order(result) }
-  claim if succeeds { clearing.keeps_parents_and_widths(items, result) }
-  claim if succeeds { clearing.placeholders_lead_to_comments(result) }
-  claim if succeeds { clearing.has_no_fault(result.items) }
-  claim if succeeds and clearing.deletes_nothing(items, deleted) {
-    clearing.changes_nothing(items, result)
+    tree.has_no_fault(items) and clearing.is_clearing(items, deleted, result)
   }
 
   thread = Tree.new(items)
-  proof clearing.tree_has_no_fault(items, thread)
+  proof tree.tree_has_no_fault(items, thread)
   clearing.clear(items, thread, deleted)
 }
 

@@ -62,7 +62,8 @@ pub proof fn cleared_thread_is_accepted(
   }
 }
 
-// Nor is it when it's cleared again.
+// A cleared thread is never refused as a broken tree when it's cleared again. This isn't part of
+// `cleared_thread_is_accepted`, since that would need another parameter, and hosts' proofs cite it.
 pub proof fn cleared_thread_can_be_cleared(items: [Item], earlier: [Size], later: [Size]) {
   claim if clear_deleted(items, earlier) returns cleared {
     not (clear_deleted(cleared.items, later) fails NotATree(_))

@@ -170,6 +170,10 @@ pub fn next_sibling(nodes: [Node], node: Node) -> Size? {
 
 // The claims above are written in terms of these definitions, which are never compiled.
 
+pub spec fn has_no_fault(items: [Item]) -> Bool {
+  every problem: NotATree { not is_at_fault(items, problem) }
+}
+
 pub spec fn is_at_fault(items: [Item], problem: NotATree) -> Bool {
   match problem {
     :missing_parent(item) =>

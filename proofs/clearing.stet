@@ -13,46 +13,12 @@ spec fn has_reply_in(items: [Item], stays: [Bool], parent: Int) -> Bool {
   stays.size == items.size and any at, item in items { stays[at] and item.parent == parent }
 }
 
-// Whether each item's parent is in the list, and has a lower rank than it.
-spec fn are_ranked(items: [Item], ranks: [Size]) -> Bool {
-  ranks.size == items.size and every at, item in items {
-    if item.parent is some(parent) { parent < items.size and ranks[parent] < ranks[at] }
-  }
-}
-
-proof fn ranked_ancestors_end(items: [Item], ranks: [Size], item: Int, steps: Int) {
-  require are_ranked(items, ranks) and 0 <= item < items.size and ranks[item] <= steps
-  claim tree.ancestors_end(items, item, steps)
-
-  decreases ranks[item]
-
-  if items[item].parent is some(parent) { ranked_ancestors_end(items, ranks, parent, steps - 1) }
-}
-
-proof fn ranked_items_have_no_fault(items: [Item], ranks: [Size]) {
-  require are_ranked(items, ranks)
-  claim has_no_fault(items)
-
-  prove every problem: NotATree { not tree.is_at_fault(items, problem) } by {
-    if problem is :circular(item) and item < items.size {
-      ranked_ancestors_end(items, ranks, item, ranks[item])
-    }
-  }
-}
-
-pub proof fn tree_has_no_fault(items: [Item], thread: Tree) {
-  require tree.is_tree_of(items, thread)
-  claim are_ranked(items, thread.positions) and has_no_fault(items)
-
-  ranked_items_have_no_fault(items, thread.positions)
-}
-
 proof fn cleared_has_no_fault(items: [Item], thread: Tree, cleared: Cleared) {
-  require are_ranked(items, thread.positions) and keeps_parents_and_widths(items, cleared)
-  claim has_no_fault(cleared.items)
+  require tree.are_ranked(items, thread.positions) and keeps_parents_and_widths(items, cleared)
+  claim tree.has_no_fault(cleared.items)
 
   ranks = cleared.origins.map(origin => thread.positions.get(stands_for(origin)) else 0)
-  ranked_items_have_no_fault(cleared.items, ranks)
+  tree.ranked_items_have_no_fault(cleared.items, ranks)
 }
 
 spec fn placeholders_have_replies(cleared: Cleared) -> Bool {
@@ -70,7 +36,7 @@ proof fn replies_lead_to_comment(
   at: Int,
   steps: Int,
 ) {
-  require are_ranked(items, thread.positions)
+  require tree.are_ranked(items, thread.positions)
     and every position in thread.positions { position < items.size }
   require keeps_parents_and_widths(items, cleared) and placeholders_have_replies(cleared)
   require 0 <= at < cleared.origins.size
@@ -85,7 +51,7 @@ proof fn replies_lead_to_comment(
 }
 
 proof fn placeholders_are_needed(items: [Item], thread: Tree, cleared: Cleared) {
-  require tree.is_tree_of(items, thread) and are_ranked(items, thread.positions)
+  require tree.is_tree_of(items, thread) and tree.are_ranked(items, thread.positions)
   require cleared.positions.size == items.size
   require keeps_parents_and_widths(items, cleared) and placeholders_have_replies(cleared)
   claim placeholders_lead_to_comments(cleared)

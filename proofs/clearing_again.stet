@@ -3,17 +3,6 @@
 
 part of clearing
 
-// What `clear` claims of its answer.
-pub spec fn is_clearing(items: [Item], deleted: [Size], cleared: Cleared) -> Bool {
-  positions_go_both_ways(items, cleared)
-    and keeps_what_is_not_deleted(items, deleted, cleared)
-    and marks_what_is_deleted(items, deleted, cleared)
-    and items_remember_placeholders(cleared)
-    and keeps_order(cleared)
-    and keeps_parents_and_widths(items, cleared)
-    and placeholders_lead_to_comments(cleared)
-}
-
 // Whether each item that's `left` is the one at its place in `from`, marked if it's deleted.
 spec fn come_from(items: [Item], deleted: [Size], left: [Item], from: [Int]) -> Bool {
   from.size == left.size and every at, item in left {

@@ -1,3 +1,5 @@
+// Why `Tree.new` refuses just the items that have a fault.
+
 part of tree
 
 spec fn has_all_parents(items: [Item]) -> Bool {
@@ -45,4 +47,38 @@ proof fn ancestors_never_end(items: [Item], waiting: [Size], start: Int, steps: 
   if steps >= 0 {
     ancestors_never_end(items, waiting, list_of(items, start), steps - 1)
   }
+}
+
+// Whether each item's parent is in the list, and has a lower rank than it.
+pub spec fn are_ranked(items: [Item], ranks: [Size]) -> Bool {
+  ranks.size == items.size and every at, item in items {
+    if item.parent is some(parent) { parent < items.size and ranks[parent] < ranks[at] }
+  }
+}
+
+proof fn ranked_ancestors_end(items: [Item], ranks: [Size], item: Int, steps: Int) {
+  require are_ranked(items, ranks) and 0 <= item < items.size and ranks[item] <= steps
+  claim ancestors_end(items, item, steps)
+
+  decreases ranks[item]
+
+  if items[item].parent is some(parent) { ranked_ancestors_end(items, ranks, parent, steps - 1) }
+}
+
+pub proof fn ranked_items_have_no_fault(items: [Item], ranks: [Size]) {
+  require are_ranked(items, ranks)
+  claim has_no_fault(items)
+
+  prove every problem: NotATree { not is_at_fault(items, problem) } by {
+    if problem is :circular(item) and item < items.size {
+      ranked_ancestors_end(items, ranks, item, ranks[item])
+    }
+  }
+}
+
+pub proof fn tree_has_no_fault(items: [Item], thread: Tree) {
+  require is_tree_of(items, thread)
+  claim are_ranked(items, thread.positions) and has_no_fault(items)
+
+  ranked_items_have_no_fault(items, thread.positions)
 }
