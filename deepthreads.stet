@@ -1,12 +1,15 @@
 // Lays out a deeply nested discussion within a narrow width.
 //
-// Widths and insets are whole numbers in any one unit, such as pixels or columns of text.
+// Widths and insets are whole numbers in any one unit, such as pixels or columns of text. The
+// claims here are written in terms of the definitions in rules/, which are never compiled.
 
 pub module
 
 part placing
-part rules
-part laws
+part rules/ids
+part rules/layout
+part rules/folding
+part rules/laws
 part proofs/placing
 part proofs/parents
 part proofs/room
@@ -202,8 +205,8 @@ pub fn lay_out_folded(
   claim terminates
   claim never panics
   claim if fails NotATree(problem) { tree.is_at_fault(items, problem) }
-  claim if fails NoSuchItem(problem) { folding.names_no_item(items, folds, problem) }
-  claim if succeeds { folding.name_items(items, folds) }
+  claim if fails NoSuchItem(problem) { names_no_item(items, folds, problem) }
+  claim if succeeds { folds_name_items(items, folds) }
   claim if succeeds { hides_what_is_cut_off(items, folds, result) }
   claim if succeeds { shows_or_counts_each_item_once(items, result) }
   claim if succeeds { hidden_items_are_behind_fold_rows(items, result) }
@@ -271,14 +274,12 @@ pub fn reveal_item(items: [Item], folds: [Fold], item: Size) -> List<Fold>
   claim never panics
   claim if fails NotATree(problem) { tree.is_at_fault(items, problem) }
   claim if fails NoSuchItem(problem) {
-    folding.names_no_item(items, folds, problem) or folding.is_missing(items, item, problem)
+    names_no_item(items, folds, problem) or is_missing(items, item, problem)
   }
 
-  claim if succeeds { folding.name_items(items, folds) and item < items.size }
-  claim if succeeds { folding.are_raised_just_enough(items, folds, item, result) }
-  claim if succeeds {
-    folding.shows_item_and_hides_no_more(items, folds, item, result)
-  }
+  claim if succeeds { folds_name_items(items, folds) and item < items.size }
+  claim if succeeds { are_raised_just_enough(items, folds, item, result) }
+  claim if succeeds { shows_item_and_hides_no_more(items, folds, item, result) }
 
   folding.raised_to_show(items, Tree.new(items), folds, item)
 }

@@ -2,6 +2,10 @@
 
 part proofs/folding
 
+import ./deepthreads {
+  are_raised_just_enough, cuts_off, cuts_within, folds_name_items, hides, is_missing, names_no_item,
+  rank_of, replies_before, shows_item_and_hides_no_more,
+}
 import ./tree { Item, Node, Tree }
 
 // Keeps the first `keep` replies to the item at a position in the caller's list. Its other replies
@@ -22,7 +26,7 @@ NoSuchItem is Shown {
 }
 
 fn check_folds(items: [Item], folds: [Fold]) fails NoSuchItem {
-  claim if succeeds { name_items(items, folds) }
+  claim if succeeds { folds_name_items(items, folds) }
   claim if fails problem { names_no_item(items, folds, problem) }
 
   if folds.find_where(fold => fold.item >= items.size) is some(at) {
@@ -62,7 +66,7 @@ pub fn hidden_nodes(items: [Item], thread: Tree, folds: [Fold]) -> List<Bool> fa
   proved require tree.is_tree_of(items, thread) and tree.keeps_sibling_order(thread.nodes)
   claim if fails problem { names_no_item(items, folds, problem) }
   claim if succeeds {
-    name_items(items, folds) and hides_to_end_of_branch(thread.nodes, result)
+    folds_name_items(items, folds) and hides_to_end_of_branch(thread.nodes, result)
   }
 
   claim if succeeds {
@@ -107,7 +111,7 @@ pub fn raised_to_show(items: [Item], thread: Tree, folds: [Fold], item: Size) ->
     names_no_item(items, folds, problem) or is_missing(items, item, problem)
   }
 
-  claim if succeeds { name_items(items, folds) and item < items.size }
+  claim if succeeds { folds_name_items(items, folds) and item < items.size }
   claim if succeeds { are_raised_just_enough(items, folds, item, result) }
   claim if succeeds { shows_item_and_hides_no_more(items, folds, item, result) }
 
@@ -142,79 +146,7 @@ pub fn raised_to_show(items: [Item], thread: Tree, folds: [Fold], item: Size) ->
   raised
 }
 
-// The claims above are written in terms of these definitions, which are never compiled.
-
-pub spec fn name_items(items: [Item], folds: [Fold]) -> Bool {
-  every fold in folds { fold.item < items.size }
-}
-
-pub spec fn names_no_item(items: [Item], folds: [Fold], problem: NoSuchItem) -> Bool {
-  problem.item >= items.size
-    and problem.fold is some(at)
-    and at < folds.size
-    and folds[at].item == problem.item
-}
-
-pub spec fn is_missing(items: [Item], item: Int, problem: NoSuchItem) -> Bool {
-  item >= items.size and problem.item == item and problem.fold is none
-}
-
-pub spec fn hides(items: [Item], folds: [Fold], item: Int) -> Bool {
-  any fold in folds { cuts_off(items, fold.item, fold.keep, item) }
-}
-
-// Whether the item, or one of its ancestors, answers `folded` and isn't among its first `keep`
-// replies. In a tree, no item has as many ancestors as there are items.
-pub spec fn cuts_off(items: [Item], folded: Int, keep: Int, item: Int) -> Bool {
-  cuts_within(items, folded, keep, item, items.size)
-}
-
-spec fn cuts_within(items: [Item], folded: Int, keep: Int, item: Int, steps: Int) -> Bool {
-  decreases max(steps, 0)
-
-  if steps <= 0 or not 0 <= item < items.size { return false }
-  parent = items[item].parent else return false
-  (parent == folded and rank_of(items, item) >= keep)
-    or cuts_within(items, folded, keep, parent, steps - 1)
-}
-
-spec fn rank_of(items: [Item], item: Int) -> Int {
-  if 0 <= item < items.size and items[item].parent is some(parent) {
-    replies_before(items, parent, item)
-  } else {
-    0
-  }
-}
-
-spec fn replies_before(items: [Item], parent: Int, end: Int) -> Int {
-  if 0 <= end <= items.size { items[..end].count(item => item.parent == parent) } else { 0 }
-}
-
-// No fold cuts off the item any more, and one that has changed would if it kept a reply fewer.
-pub spec fn are_raised_just_enough(
-  items: [Item],
-  folds: [Fold],
-  item: Int,
-  raised: [Fold],
-) -> Bool {
-  raised.size == folds.size and every at, fold in raised {
-    fold.item == folds[at].item
-      and fold.keep >= folds[at].keep
-      and not cuts_off(items, fold.item, fold.keep, item)
-      and (fold.keep == folds[at].keep or cuts_off(items, fold.item, fold.keep - 1, item))
-  }
-}
-
-pub spec fn shows_item_and_hides_no_more(
-  items: [Item],
-  folds: [Fold],
-  item: Int,
-  raised: [Fold],
-) -> Bool {
-  not hides(items, raised, item) and every other in 0..items.size {
-    hides(items, folds, other) or not hides(items, raised, other)
-  }
-}
+// The claims above use this definition, and those in rules/folding.stet.
 
 // Only replies are hidden, and each hides its own replies and its later siblings.
 pub spec fn hides_to_end_of_branch(nodes: [Node], is_hidden: [Bool]) -> Bool {

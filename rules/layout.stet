@@ -1,37 +1,7 @@
-// What the package's functions are proved to do. These definitions are never compiled.
+// What `lay_out` and `lay_out_folded` are proved to do. folding.stet, beside this file, has the
+// rules that are only about folds.
 
 part of deepthreads
-
-// Each item has the minimum width of the comment at its position, and points to the comment that
-// this one answers. None is a placeholder.
-pub spec fn are_items_for<Id: Exact>(
-  ids: [Id],
-  parent_ids: [Id?],
-  min_widths: [Size],
-  items: [Item],
-) -> Bool {
-  items.size <= parent_ids.size and items.size <= min_widths.size and every at, item in items {
-    not item.is_placeholder and item.min_width == min_widths[at] and match item.parent {
-      none => parent_ids[at] is none
-      some(parent) => parent < ids.size and parent_ids[at] is some(id) and ids[parent] == id
-    }
-  }
-}
-
-pub spec fn are_distinct<Id: Exact>(ids: [Id]) -> Bool {
-  every a, one in ids {
-    every b, other in ids { a == b or one != other }
-  }
-}
-
-// The comment that's named repeats an earlier one's id, or answers an id that no comment has.
-pub spec fn has_bad_id<Id: Exact>(ids: [Id], parent_ids: [Id?], problem: NotATree) -> Bool {
-  match problem {
-    :duplicate_id(at) => at < ids.size and any earlier in 0..at { ids[earlier] == ids[at] }
-    :missing_parent(at) => at < parent_ids.size and parent_ids[at] is some(id) and not ids.has(id)
-    :circular(_) => false
-  }
-}
 
 // Each item has a row, which is where `places` says, and no other row shows it.
 pub spec fn shows_each_item_once(items: [Item], layout: Layout) -> Bool {
@@ -53,102 +23,6 @@ pub spec fn shows_each_item_once(items: [Item], layout: Layout) -> Bool {
 pub spec fn has_no_fold_rows(views: [View]) -> Bool {
   every view in views {
     every row in view.rows { row.content is not :fold(_) }
-  }
-}
-
-// Whether an item's place is a fold row, and not a row of its own.
-pub spec fn is_folded_away(layout: Layout, item: Int) -> Bool {
-  row_of(layout, item) is some(row) and row.content is :fold(_)
-}
-
-pub spec fn hides_what_is_cut_off(items: [Item], folds: [Fold], layout: Layout) -> Bool {
-  every item in 0..items.size {
-    is_folded_away(layout, item) == folding.hides(items, folds, item)
-  }
-}
-
-// An item's place is either the only row that shows it, or a fold row. A fold row counts just the
-// items whose place it is.
-pub spec fn shows_or_counts_each_item_once(items: [Item], layout: Layout) -> Bool {
-  layout.places.size == items.size
-    and (every item, place in layout.places {
-      row_at(layout.views, place) is some(row)
-        and (row.content is :fold(_) or (row.content is :item(shown) and shown == item))
-    })
-    and every view_index, view in layout.views {
-      every row_index, row in view.rows {
-        match row.content {
-          :item(item) => has_place(layout, item, view_index, row_index)
-          :continuation(_) => true
-          :fold(folded) => folded.items == items_placed_at(layout, view_index, row_index)
-        }
-      }
-    }
-}
-
-spec fn items_placed_at(layout: Layout, view: Int, row: Int) -> Int {
-  range_list(0, layout.places.size).count(item => has_place(layout, item, view, row))
-}
-
-spec fn has_place(layout: Layout, item: Int, view: Int, row: Int) -> Bool {
-  0 <= item < layout.places.size and is_at(layout.places[item], view, row)
-}
-
-// A hidden item is behind the same row as its parent, or if that's shown, behind its parent's own.
-pub spec fn hidden_items_are_behind_fold_rows(items: [Item], layout: Layout) -> Bool {
-  every at, item in items {
-    if row_of(layout, at) is some(row) and row.content is :fold(folded) {
-      item.parent is some(parent)
-        and parent < layout.places.size
-        and if is_folded_away(layout, parent) {
-          layout.places[at] == layout.places[parent]
-        } else {
-          folded.item == parent
-        }
-    }
-  }
-}
-
-// A fold row is for an item that's shown. It stands for all of that item's hidden replies, and
-// there are some.
-pub spec fn fold_rows_count_hidden_replies(items: [Item], layout: Layout) -> Bool {
-  every view_index, view in layout.views {
-    every row_index, row in view.rows {
-      if row.content is :fold(folded) {
-        counts_hidden_replies(items, layout, folded, view_index, row_index)
-      }
-    }
-  }
-}
-
-spec fn counts_hidden_replies(
-  items: [Item],
-  layout: Layout,
-  folded: Folded,
-  view: Int,
-  row: Int,
-) -> Bool {
-  not is_folded_away(layout, folded.item)
-    and folded.replies > 0
-    and folded.replies
-      == range_list(0, items.size).count(item => is_hidden_reply(items, layout, item, folded.item))
-    and every item in 0..items.size {
-      if is_hidden_reply(items, layout, item, folded.item) { has_place(layout, item, view, row) }
-    }
-}
-
-spec fn is_hidden_reply(items: [Item], layout: Layout, item: Int, parent: Int) -> Bool {
-  0 <= item < items.size and items[item].parent == parent and is_folded_away(layout, item)
-}
-
-// A fold row sits on the rail that it hangs from, which ends there. It has no back link.
-pub spec fn fold_rows_end_their_rails(views: [View]) -> Bool {
-  every view in views {
-    every row in view.rows {
-      if row.content is :fold(_) {
-        row.rails.incoming == row.inset and not row.rails.has_outgoing and row.back_link is none
-      }
-    }
   }
 }
 
