@@ -187,9 +187,7 @@ pub fn lay_out(items: [Item], width: Size, steps: Steps = Steps {}, near_rows: S
   claim if succeeds { takes_widest_steps(items, result, width, steps) }
   claim if succeeds { links_to_distant_parents(items, result, near_rows) }
 
-  lay_out_folded(items, [], width, steps, near_rows) catch NoSuchItem(_) {
-    panic("only a fold can name an item that isn't there")
-  }
+  arrange(items, Tree.new(items), [], width, steps, near_rows)
 }
 
 // Like `lay_out`, but with one row in place of the replies that each fold hides. The folds can be
@@ -206,64 +204,19 @@ pub fn lay_out_folded(
   claim never panics
   claim if fails NotATree(problem) { tree.is_at_fault(items, problem) }
   claim if fails NoSuchItem(problem) { names_no_item(items, folds, problem) }
-  claim if succeeds { folds_name_items(items, folds) }
-  claim if succeeds { hides_what_is_cut_off(items, folds, result) }
-  claim if succeeds { shows_or_counts_each_item_once(items, result) }
-  claim if succeeds { hidden_items_are_behind_fold_rows(items, result) }
-  claim if succeeds { fold_rows_count_hidden_replies(items, result) }
-  claim if succeeds { fold_rows_end_their_rails(result.views) }
-  claim if succeeds { replies_follow_parents(items, result) }
-  claim if succeeds { gives_each_item_room(items, result, width) }
-  claim if succeeds { rows_end_at_edge(result.views, width) }
-  claim if succeeds { links_each_view_once(result.views) }
-  claim if succeeds { links_have_right_counts(result.views) }
-  claim if succeeds { consecutive_replies_move_together(items, result) }
-  claim if succeeds { are_numbered_in_reading_order(result.views) }
-  claim if succeeds { rails_lead_to_parents(items, result) }
-  claim if succeeds { rails_are_drawn(items, result) }
-  claim if succeeds { rails_join_up(result.views) }
-  claim if succeeds { no_reply_looks_like_parents_sibling(items, result) }
-  claim if succeeds { keeps_order_of_siblings(items, result) }
-  claim if succeeds { links_to_distant_parents(items, result, near_rows) }
+  claim if succeeds {
+    is_folded_layout(items, folds, result, width, steps, near_rows)
+  }
+
+  // `nothing_jumps` is proved from this.
   claim if succeeds {
     Tree.new(items) returns thread
       and rows_follow_indents(thread, indent.indent(thread.nodes, width, steps), result)
   }
 
-  // These rules are about the whole tree. `nothing_jumps` carries its insets over to a folded one.
-  claim if succeeds and folds.is_empty() { indents_only_at_forks(items, result, steps) }
-  claim if succeeds and folds.is_empty() { siblings_line_up(items, result) }
-  claim if succeeds and folds.is_empty() { takes_widest_steps(items, result, width, steps) }
-  claim if succeeds and folds.is_empty() {
-    moves_only_what_cannot_fit(items, result, width, steps.narrow)
-  }
-
   thread = Tree.new(items)
-  is_hidden = folding.hidden_nodes(items, thread, folds)
-  indents = indent.indent(thread.nodes, width, steps)
-  plan = Plan { nodes: thread.nodes, indents, is_hidden, screen: width, near_rows }
-  by_node = place_nodes(plan)
-  places = thread.positions.map(at => by_node.places[at])
-  spec draft = draft_of(plan, by_node)
-  layout = Layout { views: take by_node.views, places }
-  proof {
-    steps_indent_forks(items, thread, draft, width, steps)
-    rails_find_parents(items, thread, draft, layout)
-    siblings_stay_in_order(items, thread, draft, layout)
-    runs_move_together(items, thread, draft, layout)
-    links_count_their_views(draft)
-    views_are_numbered_in_order(draft)
-    views_are_joined_up(draft)
-    joined_rails_are_drawn(items, layout)
-    fold_rows_count_their_items(items, thread, draft, layout)
-    if folds.is_empty() {
-      insets_follow_steps(items, thread, draft, layout, width, steps)
-      steps_are_widest(items, thread, draft, layout, width, steps)
-      moves_are_needed(items, thread, draft, layout, width, steps.narrow)
-    }
-  }
-
-  layout
+  folding.check_folds(items, folds)
+  arrange(items, thread, folds, width, steps, near_rows)
 }
 
 // Returns the same folds in the same order, with each that cuts off `item` raised just far enough

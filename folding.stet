@@ -25,7 +25,7 @@ NoSuchItem is Shown {
   }
 }
 
-fn check_folds(items: [Item], folds: [Fold]) fails NoSuchItem {
+pub fn check_folds(items: [Item], folds: [Fold]) fails NoSuchItem {
   claim if succeeds { folds_name_items(items, folds) }
   claim if fails problem { names_no_item(items, folds, problem) }
 
@@ -62,18 +62,12 @@ fn ranks_of(items: [Item]) -> List<Size> {
 }
 
 // For each node of the items' tree, whether the folds hide it.
-pub fn hidden_nodes(items: [Item], thread: Tree, folds: [Fold]) -> List<Bool> fails NoSuchItem {
+pub fn hidden_nodes(items: [Item], thread: Tree, folds: [Fold]) -> List<Bool> {
   proved require tree.is_tree_of(items, thread) and tree.keeps_sibling_order(thread.nodes)
-  claim if fails problem { names_no_item(items, folds, problem) }
-  claim if succeeds {
-    folds_name_items(items, folds) and hides_to_end_of_branch(thread.nodes, result)
-  }
+  proved require folds_name_items(items, folds)
+  claim hides_to_end_of_branch(thread.nodes, result)
+  claim every at, node in thread.nodes { result[at] == hides(items, folds, node.item) }
 
-  claim if succeeds {
-    every at, node in thread.nodes { result[at] == hides(items, folds, node.item) }
-  }
-
-  check_folds(items, folds)
   var is_hidden = List.filled(thread.nodes.size, false)
   if folds.is_empty() { return is_hidden }
 

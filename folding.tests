@@ -5,7 +5,9 @@ const parents: List<Size?> = [none, 0, 0, 0, 1, 2, 2]
 fn hidden(item_parents: [Size?], pairs: [(Size, Size)]) -> List<Size> {
   items = item_parents.map(parent => Item { parent, min_width: 1 })
   thread = Tree.new(items)
-  is_hidden = hidden_nodes(items, thread, pairs.map(((item, keep)) => Fold { item, keep }))
+  folds = pairs.map(((item, keep)) => Fold { item, keep })
+  check_folds(items, folds)
+  is_hidden = hidden_nodes(items, thread, folds)
   thread.nodes.map(node => node.item).filter(item => is_hidden[thread.positions[item]])
 }
 

@@ -1,4 +1,4 @@
-// Turns a tree's nodes into views of rows, once their indents are known, and which are hidden.
+// Turns a tree's nodes into views of rows.
 
 part of deepthreads
 
@@ -15,6 +15,49 @@ data Group { replies: Size, items: Size, has_later_sibling: Bool }
 // A layout whose `places` are in the order of the nodes, and not yet of the items. For the proofs,
 // `row_nodes` has a node for each row: the one that it shows, or the first that it stands in for.
 data Placed { views: List<View>, places: List<Place>, row_nodes: ProofOnly<List<List<Size>>> }
+
+// Lays out a tree whose folds have been checked. It can't fail, so `lay_out` can share it with
+// `lay_out_folded` and have no bad fold to handle.
+fn arrange(
+  items: [Item],
+  thread: Tree,
+  folds: [Fold],
+  width: Size,
+  steps: Steps,
+  near_rows: Size,
+) -> Layout {
+  proved require tree.is_tree_of(items, thread) and tree.is_in_reading_order(thread.nodes)
+  proved require tree.has_exact_branches(thread.nodes) and tree.keeps_sibling_order(thread.nodes)
+  proved require folds_name_items(items, folds)
+  claim is_folded_layout(items, folds, result, width, steps, near_rows)
+  claim rows_follow_indents(thread, indent.indent(thread.nodes, width, steps), result)
+
+  is_hidden = folding.hidden_nodes(items, thread, folds)
+  indents = indent.indent(thread.nodes, width, steps)
+  plan = Plan { nodes: thread.nodes, indents, is_hidden, screen: width, near_rows }
+  by_node = place_nodes(plan)
+  places = thread.positions.map(at => by_node.places[at])
+  spec draft = draft_of(plan, by_node)
+  layout = Layout { views: take by_node.views, places }
+  proof {
+    steps_indent_forks(items, thread, draft, width, steps)
+    rails_find_parents(items, thread, draft, layout)
+    siblings_stay_in_order(items, thread, draft, layout)
+    runs_move_together(items, thread, draft, layout)
+    links_count_their_views(draft)
+    views_are_numbered_in_order(draft)
+    views_are_joined_up(draft)
+    joined_rails_are_drawn(items, layout)
+    fold_rows_count_their_items(items, thread, draft, layout)
+    if folds.is_empty() {
+      insets_follow_steps(items, thread, draft, layout, width, steps)
+      steps_are_widest(items, thread, draft, layout, width, steps)
+      moves_are_needed(items, thread, draft, layout, width, steps.narrow)
+    }
+  }
+
+  layout
+}
 
 // Gives each node a place: a row of its own, or the fold row that it's behind. The nodes are in
 // reading order, so a reply's parent and earlier siblings already have theirs, and each new row

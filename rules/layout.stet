@@ -3,6 +3,43 @@
 
 part of deepthreads
 
+// All that `lay_out_folded` promises of its answer. The last four rules are about the whole tree,
+// and `nothing_jumps` carries its insets over to a folded one.
+spec fn is_folded_layout(
+  items: [Item],
+  folds: [Fold],
+  layout: Layout,
+  width: Int,
+  steps: Steps,
+  near_rows: Int,
+) -> Bool {
+  folds_name_items(items, folds)
+    and hides_what_is_cut_off(items, folds, layout)
+    and shows_or_counts_each_item_once(items, layout)
+    and hidden_items_are_behind_fold_rows(items, layout)
+    and fold_rows_count_hidden_replies(items, layout)
+    and fold_rows_end_their_rails(layout.views)
+    and replies_follow_parents(items, layout)
+    and gives_each_item_room(items, layout, width)
+    and rows_end_at_edge(layout.views, width)
+    and links_each_view_once(layout.views)
+    and links_have_right_counts(layout.views)
+    and consecutive_replies_move_together(items, layout)
+    and are_numbered_in_reading_order(layout.views)
+    and rails_lead_to_parents(items, layout)
+    and rails_are_drawn(items, layout)
+    and rails_join_up(layout.views)
+    and no_reply_looks_like_parents_sibling(items, layout)
+    and keeps_order_of_siblings(items, layout)
+    and links_to_distant_parents(items, layout, near_rows)
+    and if folds.is_empty() {
+      indents_only_at_forks(items, layout, steps)
+        and siblings_line_up(items, layout)
+        and takes_widest_steps(items, layout, width, steps)
+        and moves_only_what_cannot_fit(items, layout, width, steps.narrow)
+    }
+}
+
 // Each item has a row, which is where `places` says, and no other row shows it.
 pub spec fn shows_each_item_once(items: [Item], layout: Layout) -> Bool {
   layout.places.size == items.size
