@@ -71,11 +71,13 @@ pub fn hidden_nodes(items: [Item], thread: Tree, folds: [Fold]) -> List<Bool> {
   var is_hidden = List.filled(thread.nodes.size, false)
   if folds.is_empty() { return is_hidden }
 
-  var kept = List<Size>.filled(items.size, items.size)
+  // No item has as many replies as there are items, so one that keeps that many isn't folded.
+  keep_all = items.size
+  var kept = List<Size>.filled(items.size, keep_all)
   for at, fold in folds {
     invariant every done in 0..at { kept[folds[done].item] <= folds[done].keep }
     invariant every item, keep in kept {
-      keep == items.size or any each in folds { each.item == item and each.keep == keep }
+      keep == keep_all or any each in folds { each.item == item and each.keep == keep }
     }
 
     kept[fold.item] = min(kept[fold.item], fold.keep)

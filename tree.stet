@@ -76,6 +76,9 @@ pub fn Tree.new(items: [Item]) -> Tree fails NotATree {
   claim if fails problem { is_at_fault(items, problem) }
 
   replies = list_replies(items)
+
+  // For each list of `replies`, the first item that has no node yet. Once they all have one, it's
+  // the number of items, which ends a list.
   var waiting = copy replies.first
   var nodes = List<Node>(), positions = List<Size>.filled(items.size, 0)
   var open: Size? = none              // The node whose replies are being listed.

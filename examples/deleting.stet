@@ -1,3 +1,4 @@
+// README.md shows this example from its import on, and a test fails if the two differ. Edit both.
 import deepthreads { Fold }
 
 // The least room for an ordinary text comment. A picture may need more.

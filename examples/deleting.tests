@@ -5,7 +5,8 @@ const readme: [u8] = embed "../README.md"
 const example: [u8] = embed "deleting.stet"
 
 test "README.md shows this example" {
-  expect readme.contains(example.replace("import deepthreads", "```stet\nimport local/deepthreads"))
+  code = example.cut_bytes("import deepthreads").1 else panic("it doesn't import the package")
+  expect readme.contains(concat(["```stet\nimport local/deepthreads", code, "```\n"]))
 }
 
 test "it prints what README.md says" {
