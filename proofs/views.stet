@@ -101,6 +101,30 @@ spec fn Draft.node_after(self, view: Int, row: Int) -> Int {
   }
 }
 
+// A link or a fold row stands for a part of the branch of a node that's in the same view.
+proof fn stand_in_is_within_branch(draft: Draft, view: Int, row: Int) {
+  require draft.is_of_tree()
+    and 0 <= view < draft.views.size
+    and 0 <= row < draft.views[view].rows.size
+  require draft.views[view].rows[row].content is not :item(_)
+
+  spec at = draft.node_at(view, row)
+  spec parent = tree.parent_of(draft.nodes, at)
+  claim 0 <= parent < at < draft.node_after(view, row) <= draft.nodes[parent].end
+  claim draft.view_of(parent) == view and draft.has_row_in(view, at)
+  claim draft.views[view].rows[row].rails.incoming is not none
+}
+
+proof fn branch_is_within_view(draft: Draft, at: Int) {
+  require draft.is_of_tree() and 0 <= at < draft.nodes.size
+
+  spec view = draft.view_of(at)
+  claim draft.start_of(view) <= at and draft.nodes[at].end <= draft.end_of(view)
+
+  node_is_within_view(draft, at)
+  if view > 0 { view_is_a_run(draft, view) }
+}
+
 proof fn row_is_within_view(draft: Draft, view: Int, row: Int) {
   require draft.is_of_tree()
     and 0 <= view < draft.views.size
@@ -110,11 +134,11 @@ proof fn row_is_within_view(draft: Draft, view: Int, row: Int) {
   claim draft.start_of(view) <= at < draft.node_after(view, row) <= draft.end_of(view)
   claim draft.has_row_in(view, at)
 
-  if view > 0 { view_is_a_run(draft, view) }
   if draft.views[view].rows[row].content is :item(_) {
     node_is_within_view(draft, at)
   } else {
-    node_is_within_view(draft, tree.parent_of(draft.nodes, at))
+    stand_in_is_within_branch(draft, view, row)
+    branch_is_within_view(draft, tree.parent_of(draft.nodes, at))
   }
 }
 
@@ -230,6 +254,30 @@ proof fn rows_leave_no_gap(draft: Draft, view: Int, row: Int) {
   }
 }
 
+// Of the nodes that a row of a continuation view stands for, just one with no rail heads the view.
+proof fn row_adds_its_replies(draft: Draft, view: Int, row: Int) {
+  require draft.is_of_tree()
+    and 0 < view < draft.views.size
+    and 0 <= row < draft.views[view].rows.size
+
+  spec (start, at) = (draft.start_of(view), draft.node_at(view, row))
+  spec next = draft.node_after(view, row)
+  claim siblings_before(draft.nodes, start, next)
+    == siblings_before(draft.nodes, start, at)
+      + if draft.views[view].rows[row].rails.incoming is none { 1 } else { 0 }
+
+  view_is_a_run(draft, view)
+  row_is_within_view(draft, view, row)
+  if draft.views[view].rows[row].content is :item(_) {
+    run_is_no_earlier(draft, start, draft.end_of(view), at)
+    if is_moved(draft.indents, draft.is_hidden, at) { run_shares_view(draft, at, at) }
+  } else {
+    stand_in_is_within_branch(draft, view, row)
+    branch_is_within_view(draft, tree.parent_of(draft.nodes, at))
+    no_siblings_between(draft.nodes, start, at, next)
+  }
+}
+
 // The first `count` rows of a view account for its nodes up to the next row's.
 proof fn rows_add_up(draft: Draft, view: Int, count: Int) {
   require draft.is_of_tree() and 0 < view < draft.views.size
@@ -249,14 +297,7 @@ proof fn rows_add_up(draft: Draft, view: Int, count: Int) {
   if count > 0 {
     rows_add_up(draft, view, count - 1)
     rows_leave_no_gap(draft, view, count - 1)
-    row_is_within_view(draft, view, count - 1)
-    spec at = draft.node_at(view, count - 1)
-    run_is_no_earlier(draft, start, draft.end_of(view), at)
-    if rows[count - 1].content is :item(_) {
-      if is_moved(draft.indents, draft.is_hidden, at) { run_shares_view(draft, at, at) }
-    } else {
-      no_siblings_between(draft.nodes, start, at, next)
-    }
+    row_adds_its_replies(draft, view, count - 1)
   }
 }
 
