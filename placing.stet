@@ -97,7 +97,7 @@ fn Placed.add_top_level(edit self, plan: Plan, at: Size) {
 // does the parent's own if it goes on to a later sibling.
 fn Placed.add_below_parent(edit self, plan: Plan, at: Size, parent: Size) {
   proved require is_up_to(plan, self, at) and plan.nodes[at].parent == parent
-  proved require plan.fate_of(at) == :stays
+  proved require not plan.is_hidden[at] and not plan.indents[at].restarts
   claim has_placed(plan, self, at + 1)
 
   proof parent_row_has_rails(plan, self, parent)
@@ -117,7 +117,7 @@ fn Placed.add_below_parent(edit self, plan: Plan, at: Size, parent: Size) {
 // The first reply of a group opens the view, and the others follow it there.
 fn Placed.add_to_continuation(edit self, plan: Plan, at: Size, parent: Size) {
   proved require is_up_to(plan, self, at) and plan.nodes[at].parent == parent
-  proved require plan.fate_of(at) == :moves
+  proved require is_moved(plan.indents, plan.is_hidden, at)
   claim has_placed(plan, self, at + 1)
 
   proof parent_row_has_rails(plan, self, parent)
@@ -146,7 +146,7 @@ fn Placed.open_view(edit self, plan: Plan, first: Size, parent: Size) -> Size {
 // The first reply that a fold hides adds the fold row, and all else that it hides shares that row.
 fn Placed.add_behind_fold_row(edit self, plan: Plan, at: Size, parent: Size) {
   proved require is_up_to(plan, self, at) and plan.nodes[at].parent == parent
-  proved require plan.fate_of(at) == :hidden
+  proved require plan.is_hidden[at]
   claim has_placed(plan, self, at + 1)
 
   place = if plan.is_hidden[parent] {
