@@ -1,17 +1,11 @@
-// Hosts copy README.md's example of clearing, so it's kept in deleting.stet too, and tried here.
 import /tests/threads
+import ./readme
 
-const readme: [u8] = embed "../README.md"
-const example: [u8] = embed "deleting.stet"
+const source: [u8] = embed "deleting.stet"
 
-test "README.md shows this example" {
-  code = example.cut_bytes("import deepthreads").1 else panic("it doesn't import the package")
-  expect readme.contains(concat(["```stet\nimport local/deepthreads", code, "```\n"]))
-}
-
-test "it prints what README.md says" {
+test "README.md shows this example, and what it prints" {
   expect main() == 0
-  expect readme.contains("```text\n{Console.print.calls.map(call => call.args.t).join("\n")}\n```")
+  expect readme.shows(source, Console.print.calls.map(call => call.args.t))
 }
 
 // What `show` prints, which is a line for each view.

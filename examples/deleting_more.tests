@@ -1,0 +1,8 @@
+import ./readme
+
+const source: [u8] = embed "deleting_more.stet"
+
+test "README.md shows this example, and what it prints" {
+  expect main() == 0
+  expect readme.shows(source, Console.print.calls.map(call => call.args.t))
+}
