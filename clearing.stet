@@ -33,7 +33,6 @@ pub fn clear(items: [Item], thread: Tree, deleted: [Size]) -> Cleared fails BadD
   stays = mark_staying(items, thread, is_deleted)
   cleared = renumber(items, is_deleted, stays)
   proof {
-    tree.tree_has_no_fault(items, thread)
     cleared_has_no_fault(items, thread, cleared)
     placeholders_are_needed(items, thread, cleared)
   }

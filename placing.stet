@@ -69,7 +69,7 @@ fn place_nodes(plan: Plan) -> Placed {
   main_view = View { rows: [], opened_from: none }
   var placed = Placed { views: [main_view], places: [], row_nodes: proof_only([[]]) }
   for at, node in plan.nodes {
-    invariant has_placed(plan, placed, at)
+    invariant has_placed(plan, placed, at)  // Each of the four ways to add a node keeps this.
 
     match node.parent {
       none => placed.add_top_level(plan, at)
@@ -244,7 +244,6 @@ inline fn Plan.group_from(self, first: Size) -> Group {
   while tree.next_sibling(@nodes, @nodes[last]) is some(next) and @fate_of(next) == fate {
     decreases nodes.size - last
     invariant first <= last < nodes.size and nodes[last].parent == nodes[first].parent
-    invariant @fate_of(last) == fate
     invariant if fate == :moves {
       are_in_run(nodes, @indents, @is_hidden, first, nodes[last].end)
     }
@@ -256,7 +255,6 @@ inline fn Plan.group_from(self, first: Size) -> Group {
     replies += 1
   }
 
-  proof no_siblings_between(nodes, first, last + 1, nodes[last].end)
   has_later_sibling = tree.next_sibling(@nodes, @nodes[last]) is not none
   Group { replies, items: @nodes[last].end - first, has_later_sibling }
 }

@@ -94,7 +94,6 @@ proof fn fit_is_room(
         )
     }
   } by {
-    prove is_with_parent(items, layout, node.item)
     fit_is_room(
       items,
       thread,

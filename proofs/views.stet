@@ -122,7 +122,6 @@ proof fn branch_is_within_view(draft: Draft, at: Int) {
   claim draft.start_of(view) <= at and draft.nodes[at].end <= draft.end_of(view)
 
   node_is_within_view(draft, at)
-  if view > 0 { view_is_a_run(draft, view) }
 }
 
 proof fn row_is_within_view(draft: Draft, view: Int, row: Int) {
@@ -217,7 +216,6 @@ proof fn next_node_has_row(draft: Draft, view: Int, row: Int) {
       tree.parent_of(nodes, at)
     }
 
-    prove draft.view_of(shown) == view
     prove parent <= shown < nodes[parent].end
     if view > 0 { run_is_no_earlier(draft, start, end, parent) }
     branch_is_no_earlier(draft, parent, shown)
@@ -273,7 +271,8 @@ proof fn row_adds_its_replies(draft: Draft, view: Int, row: Int) {
     if is_moved(draft.indents, draft.is_hidden, at) { run_shares_view(draft, at, at) }
   } else {
     stand_in_is_within_branch(draft, view, row)
-    branch_is_within_view(draft, tree.parent_of(draft.nodes, at))
+
+    // All that the row stands for is below a node of this view, so none of it heads the view.
     no_siblings_between(draft.nodes, start, at, next)
   }
 }
@@ -293,7 +292,6 @@ proof fn rows_add_up(draft: Draft, view: Int, count: Int) {
 
   decreases count
 
-  view_is_a_run(draft, view)
   if count > 0 {
     rows_add_up(draft, view, count - 1)
     rows_leave_no_gap(draft, view, count - 1)
