@@ -224,4 +224,4 @@ The claims in deepthreads.stet and rules/ give the exact wording, and tests chec
 - Behind each link and fold row of a cleared thread is a comment that isn't deleted.
 - Examples check the defaults, and which fault is reported if there are several. The three programs above are run from examples/.
 
-No limit on time or memory is proved. test/large.stet lays out, folds and clears a million items in five shapes, and each call takes under half a second. Each row lists its own rails, up to `width / narrow` of them, so mind a wide screen with a tiny step. At a width of 1,920, 100,000 items in nested forks took 170 MB with a narrow step of 8, and 1 GB with a step of 1. Don't pass a huge width to mean "no limit", as memory then grows with the square of the depth.
+No limit on time or memory is proved. test/large.stet lays out, folds and clears a million items in five shapes, and each call takes under half a second. With three layouts held at once, it peaks at 820 MB. Each row lists its own rails, up to `width / narrow` of them, so mind a wide screen with a tiny step. At a width of 1,920, 100,000 items in nested forks took 170 MB with a narrow step of 8, and 1 GB with a step of 1. Don't pass a huge width to mean "no limit", as memory then grows with the square of the depth.
